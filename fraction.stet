@@ -1,0 +1,37 @@
+// Fractions as school teaches them. The package's claims are written in these terms, and none of
+// this is compiled.
+
+// A fraction that needn't be in lowest terms. Its numbers have no limit.
+pub spec data Fraction { top: Int, bottom: Int }
+
+pub spec fn whole(n: Int) -> Fraction { Fraction { top: n, bottom: 1 } }
+
+// Whether the two stand for the same number, as 1/2 and 2/4 do.
+pub spec fn Fraction.is_worth(self, other: Fraction) -> Bool {
+  @bottom > 0 and other.bottom > 0 and @top * other.bottom == other.top * @bottom
+}
+
+pub spec fn Fraction.is_below(self, other: Fraction) -> Bool {
+  @top * other.bottom < other.top * @bottom
+}
+
+pub spec fn Fraction.plus(self, other: Fraction) -> Fraction {
+  Fraction { top: @top * other.bottom + other.top * @bottom, bottom: @bottom * other.bottom }
+}
+
+pub spec fn Fraction.negated(self) -> Fraction { Fraction { top: -@top, bottom: @bottom } }
+
+pub spec fn Fraction.minus(self, other: Fraction) -> Fraction { @plus(other.negated()) }
+
+pub spec fn Fraction.times(self, other: Fraction) -> Fraction {
+  Fraction { top: @top * other.top, bottom: @bottom * other.bottom }
+}
+
+// One divided by this fraction, which shouldn't be zero.
+pub spec fn Fraction.inverse(self) -> Fraction {
+  if @top < 0 {
+    Fraction { top: -@bottom, bottom: -@top }
+  } else {
+    Fraction { top: @bottom, bottom: @top }
+  }
+}

@@ -1,0 +1,121 @@
+// Exact fractions of any size. Every amount, rate and remainder is one.
+import big { Integer }
+import ./fraction { Fraction, whole }
+
+// A Ratio is kept in lowest terms, so `==` compares values.
+pub type Ratio { pub readonly numerator: Integer, pub readonly denominator: Integer }
+  claim @denominator.value() > 0
+
+pub Ratio is Equal
+
+pub data DivisionByZero {}
+
+pub DivisionByZero is Shown {
+  fn text(self) -> Text { "can't divide by zero" }
+}
+
+// The number that a Ratio stands for, for use in claims.
+pub spec fn Ratio.fraction(self) -> Fraction {
+  Fraction { top: @numerator.value(), bottom: @denominator.value() }
+}
+
+// Returns `numerator / denominator`, as in `Ratio(15, 100)` for 15%.
+pub fn Ratio.new(numerator: Int, denominator: Int) -> Ratio fails DivisionByZero {
+  claim fails == (denominator == 0)
+  claim if succeeds {
+    result.fraction().is_worth(whole(numerator).times(whole(denominator).inverse()))
+  }
+
+  Ratio.from_int(numerator).div(Ratio.from_int(denominator))
+}
+
+pub fn Ratio.from_int(n: Int) -> Ratio {
+  claim result.fraction() == whole(n)
+
+  Ratio.from_integer(Integer.from_int(n))
+}
+
+pub fn Ratio.from_integer(take n: Integer) -> Ratio {
+  claim result.fraction() == whole((old n).value())
+
+  Ratio { numerator: n, denominator: Integer.from_int(1) }
+}
+
+// Returns -1, 0 or 1 as the number is negative, zero or positive.
+pub fn Ratio.sign(self) -> Int {
+  claim result == @fraction().top.sign()
+
+  @numerator.sign()
+}
+
+// Returns -1, 0 or 1 as this number is less than, equal to or greater than `other`.
+pub fn Ratio.compare(self, other: Ratio) -> Int {
+  claim -1 <= result <= 1
+  claim (result < 0) == @fraction().is_below(other.fraction())
+  claim (result == 0) == @fraction().is_worth(other.fraction())
+
+  @numerator.mul(other.denominator).compare(other.numerator.mul(@denominator))
+}
+
+pub fn Ratio.neg(self) -> Ratio {
+  claim result.fraction() == @fraction().negated()
+
+  Ratio { numerator: @numerator.neg(), denominator: @denominator }
+}
+
+pub fn Ratio.add(self, other: Ratio) -> Ratio {
+  claim result.fraction().is_worth(@fraction().plus(other.fraction()))
+
+  numerator = @numerator.mul(other.denominator).add(other.numerator.mul(@denominator))
+  reduce(numerator, @denominator.mul(other.denominator))
+}
+
+pub fn Ratio.sub(self, other: Ratio) -> Ratio {
+  claim result.fraction().is_worth(@fraction().minus(other.fraction()))
+
+  @add(other.neg())
+}
+
+pub fn Ratio.mul(self, other: Ratio) -> Ratio {
+  claim result.fraction().is_worth(@fraction().times(other.fraction()))
+
+  reduce(@numerator.mul(other.numerator), @denominator.mul(other.denominator))
+}
+
+pub fn Ratio.div(self, divisor: Ratio) -> Ratio fails DivisionByZero {
+  claim fails == (divisor.fraction().top == 0)
+  claim if succeeds {
+    result.fraction().is_worth(@fraction().times(divisor.fraction().inverse()))
+  }
+
+  if divisor.sign() == 0 { fail DivisionByZero {} }
+  @mul(divisor.inverse())
+}
+
+// Returns one divided by this number. Unlike `div`, it's for a number that's known not to be zero.
+pub fn Ratio.inverse(self) -> Ratio {
+  require @sign() != 0
+
+  claim result.fraction() == @fraction().inverse()
+
+  numerator = if @numerator.negative { @denominator.neg() } else { @denominator }
+  Ratio { numerator, denominator: @numerator.abs() }
+}
+
+fn reduce(numerator: Integer, denominator: Integer) -> Ratio {
+  proved require denominator.value() > 0
+
+  claim result.fraction().is_worth(Fraction { top: numerator.value(), bottom: denominator.value() })
+
+  common = numerator.magnitude.gcd(denominator.magnitude).to_integer()
+  Ratio { numerator: divide_out(numerator, common), denominator: divide_out(denominator, common) }
+}
+
+// big's gcd isn't proved, so this checks that it divides, and a fault in it can't change a value.
+fn divide_out(n: Integer, factor: Integer) -> Integer {
+  claim result.value() * factor.value() == n.value() and factor.value() != 0
+
+  division = n.div_rem_truncated(factor) else panic("a greatest common divisor isn't zero")
+  if not division.remainder.is_zero() { panic("a greatest common divisor leaves no remainder") }
+  division.quotient
+}
