@@ -10,3 +10,4 @@ pub type Fraction = fraction.Fraction
 
 pub type Ratio = ratio.Ratio
 pub type DivisionByZero = ratio.DivisionByZero
+pub type NotANumber = ratio.NotANumber

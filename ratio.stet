@@ -1,5 +1,7 @@
 // Exact fractions of any size. Every amount, rate and remainder is one.
-import big { Integer }
+import big { Integer, Nat }
+import decimal
+import system
 import ./fraction { Fraction, whole }
 
 // A Ratio is kept in lowest terms, so `==` compares values.
@@ -118,4 +120,76 @@ fn divide_out(n: Integer, factor: Integer) -> Integer {
   division = n.div_rem_truncated(factor) else panic("a greatest common divisor isn't zero")
   if not division.remainder.is_zero() { panic("a greatest common divisor leaves no remainder") }
   division.quotient
+}
+
+pub data NotANumber { text: Text }
+
+pub NotANumber is Shown {
+  fn text(self) -> Text { "\"{@text}\" isn't a number such as 12.50 or 1/3" }
+}
+
+// Reads a decimal such as "-12.50", or a fraction of whole numbers such as "-1/3", without
+// rounding.
+pub fn Ratio.parse(text: Str) -> Ratio fails NotANumber {
+  Ratio.read(text) else fail NotANumber { text }
+}
+
+pub Ratio is Shown, FromText {
+  fn text(self) -> Text { @padded_text(0) }
+
+  // A comma is refused, since "1,250" has two meanings. So is an exponent, since "1e999999999"
+  // would fill the memory.
+  fn read(text: Str) -> Ratio? {
+    (top, bottom) = text.cut('/')
+    if bottom is some(digits) { read_fraction(top, digits) } else { read_decimal(text) }
+  }
+}
+
+fn read_fraction(top: Str, bottom: Str) -> Ratio? {
+  numerator = try Integer.parse_decimal(top, system.no_limit)
+  denominator = try Nat.parse_decimal(bottom, system.no_limit)
+  if denominator.is_zero() { none } else { reduce(numerator, denominator.to_integer()) }
+}
+
+fn read_decimal(text: Str) -> Ratio? {
+  if text.has('e') or text.has('E') { return none }
+  written = try decimal.split(text)
+  digits = try Nat.parse_decimal(written.digits(), system.no_limit)
+  numerator = Integer.from_sign_and_magnitude(written.is_negative, digits)
+  reduce(numerator, Integer.from_int(10).pow(written.fraction.size))
+}
+
+// Writes the number exactly: as a decimal with at least `min_places` places if it has one that
+// ends, and otherwise as a fraction.
+pub fn Ratio.padded_text(self, min_places: Size) -> Text {
+  (whole_part, places) = @decimal_digits() else return "{@numerator}/{@denominator}"
+  sign = if @numerator.negative { "-" } else { "" }
+  padded = places.pad_end(min_places, '0')
+  if padded.is_empty() { "{sign}{whole_part}" } else { "{sign}{whole_part}.{padded}" }
+}
+
+// Returns how many places the number takes as a decimal, or none if it never ends, as with 1/3.
+pub fn Ratio.decimal_places(self) -> Size? {
+  (_, places) = try @decimal_digits()
+  places.size
+}
+
+// Returns the digits before and after the point, or none if they never end.
+fn Ratio.decimal_digits(self) -> (Text, Text)? {
+  // A decimal ends if its denominator is all twos and fives, and it has fewer of those than bits.
+  enough_places = @denominator.magnitude.bit_length()
+  shifted = @numerator.abs().mul(Integer.from_int(10).pow(enough_places))
+  division = shifted.div_rem_truncated(@denominator) else panic("a denominator isn't zero")
+  if not division.remainder.is_zero() { return none }
+
+  digits = division.quotient.decimal().pad_start(enough_places + 1, '0')
+  point = digits.size - enough_places
+  var places: Text = digits[point..]
+  while places.ends_with("0") {
+    decreases places.size
+
+    _ = places.pop()
+  }
+
+  (digits[..point], places)
 }

@@ -28,3 +28,60 @@ test "arithmetic matches the school formulas" (a: Top, b: Bottom, c: Top, d: Bot
   expect (x == y) == (a * d == c * b)
   if c != 0 { expect x.div(y) == Ratio(a * d, b * c) }
 }
+
+test "decimals and fractions are read exactly" {
+  expect Ratio.parse("12.50") == Ratio(25, 2)
+  expect Ratio.parse("-0.004") == Ratio(-1, 250)
+  expect Ratio.parse("+.5") == Ratio(1, 2)
+  expect Ratio.parse("007") == Ratio(7, 1)
+  expect Ratio.parse("-0.00") == Ratio(0, 1)
+  expect Ratio.parse("-2/6") == Ratio(-1, 3)
+  expect Ratio.parse("0.1").add(Ratio.parse("0.2")) == Ratio.parse("0.3")
+}
+
+test "anything else is refused" {
+  text = each(
+    "",
+    "-",
+    ".",
+    " 1",
+    "1 ",
+    "1,250",
+    "1.2.3",
+    "--1",
+    "1.-5",
+    "1e3",
+    "1E3",
+    "NaN",
+    "$5",
+    "1/0",
+    "1/",
+    "/2",
+    "1/-2",
+    "1/2/3",
+    "0.5/2",
+    "١",
+  )
+  expect Ratio.parse(text) fails NotANumber { .. }
+}
+
+test "a ratio prints as a decimal if it has one, and otherwise as a fraction" {
+  expect "{Ratio(0, 1)} {Ratio(100, 1)} {Ratio(-1, 250)}" == "0 100 -0.004"
+  expect "{Ratio(1, 1024)} {Ratio(-1, 300)} {Ratio(22, 7)}" == "0.0009765625 -1/300 22/7"
+  expect Ratio(5, 2).padded_text(2) == "2.50" and Ratio(1, 8).padded_text(2) == "0.125"
+  expect Ratio(1, 20).decimal_places() == 2 and Ratio(1, 3).decimal_places() is none
+}
+
+test "what's printed reads back the same" (top: Int, bottom: Bottom, places: u8, padding: u8) {
+  number = each(Ratio(top, bottom), Ratio.parse("{top}/1{"0".repeat(places)}"))
+  expect Ratio.parse(number.padded_text(padding)) == number
+}
+
+test "a number of thousands of digits reads back the same" {
+  text = "-{"9".repeat(6000)}.{"0".repeat(6000)}1"
+  expect "{Ratio.parse(text)}" == text
+}
+
+test "any text is read or refused" (text: Text) {
+  if Ratio.read(text) is some(number) { expect Ratio.read("{number}") == number }
+}
