@@ -15,6 +15,12 @@ pub spec fn Fraction.is_below(self, other: Fraction) -> Bool {
   @top * other.bottom < other.top * @bottom
 }
 
+// Whether this is a whole number of `step`, which should be positive.
+pub spec fn Fraction.is_multiple_of(self, step: Fraction) -> Bool {
+  divisor = @bottom * step.top
+  divisor > 0 and (@top * step.bottom) % divisor == 0
+}
+
 pub spec fn Fraction.plus(self, other: Fraction) -> Fraction {
   Fraction { top: @top * other.bottom + other.top * @bottom, bottom: @bottom * other.bottom }
 }

@@ -4,6 +4,7 @@
 pub module
 
 import ./ratio
+import ./currency
 import ./fraction
 
 pub type Fraction = fraction.Fraction
@@ -11,3 +12,6 @@ pub type Fraction = fraction.Fraction
 pub type Ratio = ratio.Ratio
 pub type DivisionByZero = ratio.DivisionByZero
 pub type NotANumber = ratio.NotANumber
+
+pub type Currency = currency.Currency
+pub type InvalidCurrency = currency.InvalidCurrency

@@ -104,6 +104,21 @@ pub fn Ratio.inverse(self) -> Ratio {
   Ratio { numerator, denominator: @numerator.abs() }
 }
 
+// Returns how many of `step` make this number, or none if that isn't a whole number.
+pub fn Ratio.exact_steps(self, step: Ratio) -> Integer? {
+  require step.sign() > 0
+
+  claim (result is not none) == @fraction().is_multiple_of(step.fraction())
+  claim if result is some(count) {
+    @fraction().is_worth(step.fraction().times(whole(count.value())))
+  }
+
+  dividend = @numerator.mul(step.denominator)
+  division =
+    dividend.div_rem_floor(@denominator.mul(step.numerator)) else panic("a step isn't zero")
+  if division.remainder.is_zero() { division.quotient } else { none }
+}
+
 fn reduce(numerator: Integer, denominator: Integer) -> Ratio {
   proved require denominator.value() > 0
 

@@ -1,0 +1,41 @@
+// A currency, as the program's author declares it. None are built in.
+import ./ratio { NotANumber, Ratio }
+
+// Two currencies are the same only if their codes and both of their units are.
+pub type Currency {
+  pub readonly code: Text,
+  pub readonly unit: Ratio,       // the smallest amount that an account can hold
+  pub readonly cash_unit: Ratio,  // the smallest amount that can be paid in coins
+}
+  claim @unit.fraction().top > 0 and @cash_unit.fraction().top > 0
+  claim @cash_unit.fraction().is_multiple_of(@unit.fraction())
+
+pub Currency is Equal
+
+pub Currency is Shown {
+  fn text(self) -> Text { @code }
+}
+
+pub type InvalidCurrency = blank_code | unit_not_positive | cash_unit_not_a_multiple
+
+pub InvalidCurrency is Shown {
+  fn text(self) -> Text {
+    match self {
+      :blank_code => "a currency needs a code"
+      :unit_not_positive => "a currency's units have to be more than zero"
+      :cash_unit_not_a_multiple => "a cash unit has to be a whole number of smallest units"
+    }
+  }
+}
+
+// Declares a currency, as in `Currency("CHF", "0.01", cash_unit: "0.05")`. Without a `cash_unit`,
+// the smallest unit is also the smallest coin.
+pub fn Currency.new(code: Str, unit: Str, cash_unit: Str? = none) -> Currency
+    fails InvalidCurrency | NotANumber {
+  smallest = Ratio.parse(unit)
+  coin = Ratio.parse(cash_unit else unit)
+  if code.is_blank() { fail InvalidCurrency.blank_code }
+  if smallest.sign() <= 0 or coin.sign() <= 0 { fail InvalidCurrency.unit_not_positive }
+  if coin.exact_steps(smallest) is none { fail InvalidCurrency.cash_unit_not_a_multiple }
+  Currency { code, unit: smallest, cash_unit: coin }
+}
