@@ -3,9 +3,10 @@
 
 pub module
 
-import ./ratio
+import ./amount
 import ./currency
 import ./fraction
+import ./ratio
 
 pub type Fraction = fraction.Fraction
 
@@ -15,3 +16,7 @@ pub type NotANumber = ratio.NotANumber
 
 pub type Currency = currency.Currency
 pub type InvalidCurrency = currency.InvalidCurrency
+
+pub type Amount = amount.Amount
+pub type CurrencyMismatch = amount.CurrencyMismatch
+pub type UnitsError = amount.UnitsError

@@ -1,0 +1,114 @@
+// An exact amount of one currency.
+import ./currency { Currency }
+import ./fraction { whole }
+import ./ratio { DivisionByZero, NotANumber, Ratio }
+
+// `value` counts the currency's main unit, such as dollars. It may fall between two smallest units,
+// as a third of a dollar does.
+pub data Amount { value: Ratio, currency: Currency }
+
+pub Amount is Shown {
+  // Prints the exact value, as in "5.00 USD", "0.004 USD" or "1/3 USD".
+  fn text(self) -> Text {
+    "{@value.padded_text(@currency.unit.decimal_places() else 0)} {@currency}"
+  }
+}
+
+pub data CurrencyMismatch { left: Currency, right: Currency }
+
+pub CurrencyMismatch is Shown {
+  fn text(self) -> Text {
+    if @left.code == @right.code {
+      "{@left} was declared twice, with different units"
+    } else {
+      "{@left} and {@right} can't be combined without a quote"
+    }
+  }
+}
+
+pub type UnitsError = not_whole | too_large
+
+pub UnitsError is Shown {
+  fn text(self) -> Text {
+    match self {
+      :not_whole => "the amount isn't a whole number of smallest units, so round it first"
+      :too_large => "the amount has more smallest units than an Int can hold"
+    }
+  }
+}
+
+// Reads a number as `Ratio.parse` does, as in `Amount.parse("19.99", usd)`. It never rounds.
+pub fn Amount.parse(text: Str, currency: Currency) -> Amount fails NotANumber {
+  Amount { value: Ratio.parse(text), currency }
+}
+
+// Returns `count` of the currency's smallest unit, such as cents.
+pub fn Amount.from_units(count: Int, currency: Currency) -> Amount {
+  claim result.currency == currency
+  claim result.value.fraction().is_worth(currency.unit.fraction().times(whole(count)))
+
+  Amount { value: currency.unit.mul(Ratio.from_int(count)), currency }
+}
+
+// Returns the number of smallest units, for a database or a payment service. It never rounds.
+pub fn Amount.to_units(self) -> Int fails UnitsError {
+  claim (fails UnitsError.not_whole)
+    == not @value.fraction().is_multiple_of(@currency.unit.fraction())
+  claim if succeeds {
+    @value.fraction().is_worth(@currency.unit.fraction().times(whole(result)))
+  }
+
+  count = @value.exact_steps(@currency.unit) else fail UnitsError.not_whole
+  count.to_int() else fail UnitsError.too_large
+}
+
+// To add amounts of different currencies, use a Total.
+pub fn Amount.add(self, other: Amount) -> Amount fails CurrencyMismatch {
+  claim fails == (@currency != other.currency)
+  claim if succeeds { result.currency == @currency }
+  claim if succeeds {
+    result.value.fraction().is_worth(@value.fraction().plus(other.value.fraction()))
+  }
+
+  @check_same_currency(other)
+  Amount { value: @value.add(other.value), currency: @currency }
+}
+
+pub fn Amount.sub(self, other: Amount) -> Amount fails CurrencyMismatch {
+  claim fails == (@currency != other.currency)
+  claim if succeeds { result.currency == @currency }
+  claim if succeeds {
+    result.value.fraction().is_worth(@value.fraction().minus(other.value.fraction()))
+  }
+
+  @add(other.neg())
+}
+
+pub fn Amount.neg(self) -> Amount {
+  claim result.currency == @currency and result.value.fraction() == @value.fraction().negated()
+
+  Amount { value: @value.neg(), currency: @currency }
+}
+
+// Multiplies by a quantity, a share or a tax rate, without rounding.
+pub fn Amount.scale(self, factor: Ratio) -> Amount {
+  claim result.currency == @currency
+  claim result.value.fraction().is_worth(@value.fraction().times(factor.fraction()))
+
+  Amount { value: @value.mul(factor), currency: @currency }
+}
+
+// Returns -1, 0 or 1 as this amount is less than, equal to or greater than `other`.
+pub fn Amount.compare(self, other: Amount) -> Int fails CurrencyMismatch {
+  claim fails == (@currency != other.currency)
+  claim if succeeds { result == @value.compare(other.value) }
+
+  @check_same_currency(other)
+  @value.compare(other.value)
+}
+
+fn Amount.check_same_currency(self, other: Amount) {
+  if @currency != other.currency {
+    fail CurrencyMismatch { left: @currency, right: other.currency }
+  }
+}
