@@ -1,11 +1,15 @@
 // An exact amount of one currency.
-import ./currency { Currency }
-import ./fraction { whole }
-import ./ratio { DivisionByZero, NotANumber, Ratio }
+import ./currency { Currency, Tender }
+import ./fraction { Fraction, whole }
+import ./ratio { NotANumber, Ratio }
+import ./rounded { Rounded }
 
 // `value` counts the currency's main unit, such as dollars. It may fall between two smallest units,
 // as a third of a dollar does.
 pub data Amount { value: Ratio, currency: Currency }
+
+// The amount's value, for use in claims.
+pub spec fn Amount.fraction(self) -> Fraction { @value.fraction() }
 
 pub Amount is Shown {
   // Prints the exact value, as in "5.00 USD", "0.004 USD" or "1/3 USD".
@@ -45,17 +49,16 @@ pub fn Amount.parse(text: Str, currency: Currency) -> Amount fails NotANumber {
 // Returns `count` of the currency's smallest unit, such as cents.
 pub fn Amount.from_units(count: Int, currency: Currency) -> Amount {
   claim result.currency == currency
-  claim result.value.fraction().is_worth(currency.unit.fraction().times(whole(count)))
+  claim result.fraction().is_worth(currency.unit.fraction().times(whole(count)))
 
   Amount { value: currency.unit.mul(Ratio.from_int(count)), currency }
 }
 
 // Returns the number of smallest units, for a database or a payment service. It never rounds.
 pub fn Amount.to_units(self) -> Int fails UnitsError {
-  claim (fails UnitsError.not_whole)
-    == not @value.fraction().is_multiple_of(@currency.unit.fraction())
+  claim (fails UnitsError.not_whole) == not @fraction().is_multiple_of(@currency.unit.fraction())
   claim if succeeds {
-    @value.fraction().is_worth(@currency.unit.fraction().times(whole(result)))
+    @fraction().is_worth(@currency.unit.fraction().times(whole(result)))
   }
 
   count = @value.exact_steps(@currency.unit) else fail UnitsError.not_whole
@@ -67,7 +70,7 @@ pub fn Amount.add(self, other: Amount) -> Amount fails CurrencyMismatch {
   claim fails == (@currency != other.currency)
   claim if succeeds { result.currency == @currency }
   claim if succeeds {
-    result.value.fraction().is_worth(@value.fraction().plus(other.value.fraction()))
+    result.fraction().is_worth(@fraction().plus(other.fraction()))
   }
 
   @check_same_currency(other)
@@ -78,14 +81,14 @@ pub fn Amount.sub(self, other: Amount) -> Amount fails CurrencyMismatch {
   claim fails == (@currency != other.currency)
   claim if succeeds { result.currency == @currency }
   claim if succeeds {
-    result.value.fraction().is_worth(@value.fraction().minus(other.value.fraction()))
+    result.fraction().is_worth(@fraction().minus(other.fraction()))
   }
 
   @add(other.neg())
 }
 
 pub fn Amount.neg(self) -> Amount {
-  claim result.currency == @currency and result.value.fraction() == @value.fraction().negated()
+  claim result.currency == @currency and result.fraction() == @fraction().negated()
 
   Amount { value: @value.neg(), currency: @currency }
 }
@@ -93,9 +96,16 @@ pub fn Amount.neg(self) -> Amount {
 // Multiplies by a quantity, a share or a tax rate, without rounding.
 pub fn Amount.scale(self, factor: Ratio) -> Amount {
   claim result.currency == @currency
-  claim result.value.fraction().is_worth(@value.fraction().times(factor.fraction()))
+  claim result.fraction().is_worth(@fraction().times(factor.fraction()))
 
   Amount { value: @value.mul(factor), currency: @currency }
+}
+
+// Rounds to the currency's smallest unit, or with `:cash` to its smallest coin.
+pub fn Amount.round(self, rounding: Round, tender: Tender = :account) -> Rounded {
+  claim result.exact == self and result.is_rounded(rounding, tender)
+
+  Rounded.of(self, rounding, tender)
 }
 
 // Returns -1, 0 or 1 as this amount is less than, equal to or greater than `other`.

@@ -39,3 +39,14 @@ pub fn Currency.new(code: Str, unit: Str, cash_unit: Str? = none) -> Currency
   if coin.exact_steps(smallest) is none { fail InvalidCurrency.cash_unit_not_a_multiple }
   Currency { code, unit: smallest, cash_unit: coin }
 }
+
+// How an amount is paid: to or from an account, as by card, or in coins and notes.
+pub type Tender = account | cash
+
+// Returns the smallest amount that can be paid this way.
+pub fn Currency.step(self, tender: Tender) -> read Ratio {
+  match tender {
+    :account => @unit
+    :cash => @cash_unit
+  }
+}

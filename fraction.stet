@@ -1,5 +1,6 @@
 // Fractions as school teaches them. The package's claims are written in these terms, and none of
 // this is compiled.
+part proofs/fraction
 
 // A fraction that needn't be in lowest terms. Its numbers have no limit.
 pub spec data Fraction { top: Int, bottom: Int }
@@ -19,6 +20,12 @@ pub spec fn Fraction.is_below(self, other: Fraction) -> Bool {
 pub spec fn Fraction.is_multiple_of(self, step: Fraction) -> Bool {
   divisor = @bottom * step.top
   divisor > 0 and (@top * step.bottom) % divisor == 0
+}
+
+// How many of `step` make this fraction, which should be a multiple of it.
+pub spec fn Fraction.steps(self, step: Fraction) -> Int {
+  divisor = @bottom * step.top
+  if divisor > 0 { @top * step.bottom / divisor } else { 0 }
 }
 
 pub spec fn Fraction.plus(self, other: Fraction) -> Fraction {

@@ -7,6 +7,7 @@ import ./amount
 import ./currency
 import ./fraction
 import ./ratio
+import ./rounded
 
 pub type Fraction = fraction.Fraction
 
@@ -20,3 +21,6 @@ pub type InvalidCurrency = currency.InvalidCurrency
 pub type Amount = amount.Amount
 pub type CurrencyMismatch = amount.CurrencyMismatch
 pub type UnitsError = amount.UnitsError
+
+pub type Tender = currency.Tender
+pub type Rounded = rounded.Rounded

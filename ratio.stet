@@ -119,6 +119,18 @@ pub fn Ratio.exact_steps(self, step: Ratio) -> Integer? {
   if division.remainder.is_zero() { division.quotient } else { none }
 }
 
+// Returns how many of `step` make this number, rounded to a whole number.
+pub fn Ratio.rounded_steps(self, step: Ratio, rounding: Round) -> Integer {
+  require step.sign() > 0
+
+  spec exact = @fraction().times(step.fraction().inverse())
+
+  claim big.is_rounded_quotient(result.value(), exact.top, exact.bottom, rounding)
+
+  dividend = @numerator.mul(step.denominator)
+  dividend.div_rounded(@denominator.mul(step.numerator), rounding) else panic("a step isn't zero")
+}
+
 fn reduce(numerator: Integer, denominator: Integer) -> Ratio {
   proved require denominator.value() > 0
 

@@ -1,0 +1,79 @@
+// Facts about fractions that the package's proofs use.
+part of fraction
+
+internal proof fn counts_steps(total: Fraction, step: Fraction, count: Int) {
+  require step.top > 0, total.is_worth(step.times(whole(count)))
+
+  claim total.is_multiple_of(step) and total.steps(step) == count
+
+  prove total.top * step.bottom == count * (total.bottom * step.top)
+}
+
+// A number has the same place in the order however it's written.
+internal proof fn same_order(a: Fraction, b: Fraction, limit: Fraction) {
+  require a.is_worth(b), limit.bottom > 0
+
+  claim a.is_below(limit) == b.is_below(limit)
+
+  prove (a.top * limit.bottom - limit.top * a.bottom) * b.bottom
+    == (b.top * limit.bottom - limit.top * b.bottom) * a.bottom
+}
+
+internal proof fn worth_chain(a: Fraction, b: Fraction, c: Fraction) {
+  require a.is_worth(b), b.is_worth(c)
+
+  claim a.is_worth(c)
+}
+
+internal proof fn equal_sums(a: Fraction, b: Fraction, other_a: Fraction, other_b: Fraction) {
+  require a.is_worth(other_a), b.is_worth(other_b)
+
+  claim a.plus(b).is_worth(other_a.plus(other_b))
+}
+
+// A multiple of a multiple is a multiple.
+internal proof fn multiple_chain(total: Fraction, coin: Fraction, unit: Fraction) {
+  require total.bottom > 0, coin.bottom > 0, unit.bottom > 0
+  require total.is_multiple_of(coin), coin.is_multiple_of(unit)
+
+  claim total.is_multiple_of(unit)
+
+  coins = total.steps(coin)
+  units = coin.steps(unit)
+  prove total.top * coin.bottom == coins * total.bottom * coin.top
+  prove coin.top * unit.bottom == units * coin.bottom * unit.top
+  prove total.is_worth(unit.times(whole(coins * units)))
+  counts_steps(total, unit, coins * units)
+}
+
+// If a count of steps is off by less than one, then what's left over is less than a step.
+internal proof fn within_a_step(
+  exact: Fraction,
+  step: Fraction,
+  count: Int,
+  paid: Fraction,
+  left: Fraction,
+) {
+  require exact.bottom > 0, step.top > 0
+  require paid.is_worth(step.times(whole(count))), left.is_worth(exact.minus(paid))
+  require (count * exact.bottom * step.top - exact.top * step.bottom).abs()
+    < exact.bottom * step.top
+
+  claim left.is_below(step) and left.negated().is_below(step)
+
+  plain = exact.minus(step.times(whole(count)))
+  equal_sums(exact, paid.negated(), exact, step.times(whole(count)).negated())
+  worth_chain(left, exact.minus(paid), plain)
+  prove plain.is_below(step) and plain.negated().is_below(step)
+  same_order(left, plain, step)
+  same_order(left.negated(), plain.negated(), step)
+}
+
+internal proof fn adds_back(exact: Fraction, paid: Fraction, left: Fraction) {
+  require exact.bottom > 0, paid.bottom > 0, left.is_worth(exact.minus(paid))
+
+  claim paid.plus(left).is_worth(exact)
+
+  equal_sums(paid, left, paid, exact.minus(paid))
+  worth_chain(paid.plus(left), paid.plus(exact.minus(paid)), exact)
+}

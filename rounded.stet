@@ -1,0 +1,54 @@
+// The one place where an amount is rounded.
+import big
+import ./amount { Amount }
+import ./currency { Tender }
+import ./fraction
+import ./ratio { Ratio }
+
+// An amount that can be paid, and what rounding left over. The remainder is positive if the payable
+// amount is below the exact one, and negative if it's above.
+pub type Rounded {
+  pub readonly payable: Amount,
+  pub readonly remainder: Amount,
+  pub readonly exact: Amount,
+}
+  claim @payable.currency == @exact.currency and @remainder.currency == @exact.currency
+  claim @payable.fraction().plus(@remainder.fraction()).is_worth(@exact.fraction())
+  claim @payable.fraction().is_multiple_of(@exact.currency.unit.fraction())
+
+pub Rounded is Equal
+
+internal fn Rounded.of(exact: Amount, rounding: Round, tender: Tender) -> Rounded {
+  claim result.exact == exact and result.is_rounded(rounding, tender)
+
+  step = exact.currency.step(tender)
+  count = exact.value.rounded_steps(step, rounding)
+  spec steps = count.value()
+  payable = step.mul(Ratio.from_integer(count))
+  remainder = exact.value.sub(payable)
+
+  spec paid = payable.fraction()
+  spec left = remainder.fraction()
+  proof fraction.adds_back(exact.fraction(), paid, left)
+  proof fraction.counts_steps(paid, step.fraction(), steps)
+  proof fraction.within_a_step(exact.fraction(), step.fraction(), steps, paid, left)
+  proof fraction.multiple_chain(paid, step.fraction(), exact.currency.unit.fraction())
+
+  Rounded {
+    payable: Amount { value: payable, currency: exact.currency },
+    remainder: Amount { value: remainder, currency: exact.currency },
+    exact,
+  }
+}
+
+// Whether the payable amount is the one that these choices call for.
+pub spec fn Rounded.is_rounded(self, rounding: Round, tender: Tender) -> Bool {
+  currency = @exact.currency
+  step = (if tender is :cash { currency.cash_unit } else { currency.unit }).fraction()
+  payable = @payable.fraction()
+  in_steps = @exact.fraction().times(step.inverse())
+  payable.is_multiple_of(step)
+    and big.is_rounded_quotient(payable.steps(step), in_steps.top, in_steps.bottom, rounding)
+    and @remainder.fraction().is_below(step)
+    and @remainder.fraction().negated().is_below(step)
+}
