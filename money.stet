@@ -8,6 +8,7 @@ import ./currency
 import ./fraction
 import ./ratio
 import ./rounded
+import ./total
 
 pub type Fraction = fraction.Fraction
 
@@ -24,3 +25,4 @@ pub type UnitsError = amount.UnitsError
 
 pub type Tender = currency.Tender
 pub type Rounded = rounded.Rounded
+pub type Total = total.Total

@@ -80,6 +80,7 @@ pub fn Ratio.sub(self, other: Ratio) -> Ratio {
 
 pub fn Ratio.mul(self, other: Ratio) -> Ratio {
   claim result.fraction().is_worth(@fraction().times(other.fraction()))
+  claim (result.fraction().top == 0) == (@fraction().top == 0 or other.fraction().top == 0)
 
   reduce(@numerator.mul(other.numerator), @denominator.mul(other.denominator))
 }
@@ -143,6 +144,7 @@ fn reduce(numerator: Integer, denominator: Integer) -> Ratio {
 // big's gcd isn't proved, so this checks that it divides, and a fault in it can't change a value.
 fn divide_out(n: Integer, factor: Integer) -> Integer {
   claim result.value() * factor.value() == n.value() and factor.value() != 0
+  claim if n.value() > 0 and factor.value() >= 0 { result.value() > 0 }
 
   division = n.div_rem_truncated(factor) else panic("a greatest common divisor isn't zero")
   if not division.remainder.is_zero() { panic("a greatest common divisor leaves no remainder") }

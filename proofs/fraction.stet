@@ -77,3 +77,18 @@ internal proof fn adds_back(exact: Fraction, paid: Fraction, left: Fraction) {
   equal_sums(paid, left, paid, exact.minus(paid))
   worth_chain(paid.plus(left), paid.plus(exact.minus(paid)), exact)
 }
+
+internal proof fn sum_step(
+  sum: Fraction,
+  a: Fraction,
+  b: Fraction,
+  other_a: Fraction,
+  other_b: Fraction,
+) {
+  require sum.is_worth(a.plus(b)), a.is_worth(other_a), b.is_worth(other_b)
+
+  claim sum.is_worth(other_a.plus(other_b))
+
+  equal_sums(a, b, other_a, other_b)
+  worth_chain(sum, a.plus(b), other_a.plus(other_b))
+}

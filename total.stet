@@ -1,0 +1,151 @@
+// A sum in several currencies at once, such as "12.50 EUR + 3.00 USD".
+import ./amount { Amount }
+import ./currency { Currency, Tender }
+import ./fraction { Fraction, whole }
+import ./ratio { Ratio }
+import ./rounded { Rounded }
+
+// Each currency has its own figure. One that comes to zero is dropped, so `==` compares values.
+pub type Total { figures: Map<Currency, Ratio> }
+  claim every _, figure in @figures { figure.fraction().top != 0 }
+
+pub Total is Equal
+
+pub Total is Shown {
+  fn text(self) -> Text {
+    if @is_zero() { "0" } else { @parts().map(part => "{part}").join(" + ") }
+  }
+}
+
+// The total's figure for one currency, for use in claims.
+pub spec fn Total.held(self, currency: Currency) -> Fraction {
+  if @figures.get(currency) is some(figure) { figure.fraction() } else { whole(0) }
+}
+
+// Returns a total with nothing in it.
+pub fn Total.new() -> Total {
+  claim every currency: Currency { result.held(currency) == whole(0) }
+
+  Total { figures: Map() }
+}
+
+pub fn Total.of(amounts: [Amount]) -> Total {
+  claim every currency: Currency { result.held(currency).is_worth(sum_in(currency, amounts)) }
+
+  var total = Total()
+  for at, amount in amounts {
+    invariant every currency: Currency {
+      total.held(currency).is_worth(sum_in(currency, amounts[..at]))
+    }
+
+    spec before = total.held(amount.currency)
+    spec earlier = sum_in(amount.currency, amounts[..at])
+    total.add(amount)
+    proof fraction.sum_step(
+      total.held(amount.currency),
+      before,
+      amount.fraction(),
+      earlier,
+      amount.fraction(),
+    )
+  }
+
+  total
+}
+
+// The sum of those amounts that are in one currency.
+pub spec fn sum_in(currency: Currency, amounts: [Amount]) -> Fraction {
+  claim result.bottom > 0
+
+  last = amounts.last() else return whole(0)
+  earlier = sum_in(currency, amounts[..amounts.size - 1])
+  if last.currency == currency { earlier.plus(last.fraction()) } else { earlier }
+}
+
+// Returns the part that's in one currency, which may be zero.
+pub fn Total.get(self, currency: Currency) -> Amount {
+  claim result.currency == currency and result.fraction() == @held(currency)
+
+  Amount { value: @figures.get(currency) else Ratio.from_int(0), currency }
+}
+
+// Returns each part that isn't zero, in the order of their codes.
+pub fn Total.parts(self) -> List<Amount> {
+  claim every part in result {
+    part.fraction() == @held(part.currency) and part.fraction().top != 0
+  }
+
+  claim every currency: Currency {
+    @held(currency).top == 0 or result.any(part => part.currency == currency)
+  }
+
+  claim every i in 0..result.size {
+    every j in 0..i { result[i].currency != result[j].currency }
+  }
+
+  var parts = @figures.map((currency, value) => Amount { value, currency })
+  parts.sort_by(part => part.currency.code[..])
+  parts
+}
+
+pub fn Total.is_zero(self) -> Bool { @figures.is_empty() }
+
+pub fn Total.add(edit self, amount: Amount) {
+  claim @held(amount.currency).is_worth((old self).held(amount.currency).plus(amount.fraction()))
+  claim every other: Currency {
+    other == amount.currency or @held(other) == (old self).held(other)
+  }
+
+  sum = if @figures.get(amount.currency) is some(figure) {
+    figure.add(amount.value)
+  } else {
+    amount.value
+  }
+
+  if sum.sign() == 0 {
+    _ = @figures.swap_remove(amount.currency)
+  } else {
+    @figures[amount.currency] = sum
+  }
+}
+
+pub fn Total.sub(edit self, amount: Amount) {
+  claim @held(amount.currency).is_worth((old self).held(amount.currency).minus(amount.fraction()))
+  claim every other: Currency {
+    other == amount.currency or @held(other) == (old self).held(other)
+  }
+
+  @add(amount.neg())
+}
+
+pub fn Total.add_total(edit self, other: Total) {
+  claim every currency: Currency {
+    @held(currency).is_worth((old self).held(currency).plus(other.held(currency)))
+  }
+
+  for currency, value in other.figures { @add(Amount { value, currency }) }
+}
+
+// Multiplies every part, without rounding.
+pub fn Total.scale(self, factor: Ratio) -> Total {
+  claim every currency: Currency {
+    result.held(currency).is_worth(@held(currency).times(factor.fraction()))
+  }
+
+  var scaled = Total()
+  if factor.sign() == 0 { return scaled }
+  for currency, value in @figures { scaled.figures[currency] = value.mul(factor) }
+  scaled
+}
+
+// Rounds each part in its own currency, in the order of `parts`.
+pub fn Total.round(self, rounding: Round, tender: Tender = :account) -> List<Rounded> {
+  claim result.size == @parts().size
+  claim every at, part in @parts() {
+    result[at].exact == part and result[at].is_rounded(rounding, tender)
+  }
+
+  var rounded = List<Rounded>()
+  for part in @parts() { rounded.push(part.round(rounding, tender)) }
+  rounded
+}
