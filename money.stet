@@ -6,6 +6,7 @@ pub module
 import ./amount
 import ./currency
 import ./fraction
+import ./quote
 import ./ratio
 import ./rounded
 import ./total
@@ -26,3 +27,8 @@ pub type UnitsError = amount.UnitsError
 pub type Tender = currency.Tender
 pub type Rounded = rounded.Rounded
 pub type Total = total.Total
+
+pub type Quote = quote.Quote
+pub type InvalidQuote = quote.InvalidQuote
+pub type Side = quote.Side
+pub type Exchange = quote.Exchange

@@ -92,3 +92,30 @@ internal proof fn sum_step(
   equal_sums(a, b, other_a, other_b)
   worth_chain(sum, a.plus(b), other_a.plus(other_b))
 }
+
+internal proof fn product_step(
+  product: Fraction,
+  a: Fraction,
+  other_a: Fraction,
+  factor: Fraction,
+) {
+  require product.is_worth(a.times(factor)), a.is_worth(other_a)
+
+  claim product.is_worth(other_a.times(factor))
+
+  prove a.times(factor).is_worth(other_a.times(factor))
+
+  worth_chain(product, a.times(factor), other_a.times(factor))
+}
+
+// Two factors whose product is at most one can't make an amount grow.
+internal proof fn no_gain(start: Fraction, first: Fraction, second: Fraction, end: Fraction) {
+  require start.bottom > 0, end.is_worth(start.times(first).times(second))
+  require first.top * second.top <= first.bottom * second.bottom
+
+  claim if start.top >= 0 { not start.is_below(end) }
+
+  prove if start.top >= 0 { not start.is_below(start.times(first).times(second)) }
+
+  same_order(end.negated(), start.times(first).times(second).negated(), start.negated())
+}
