@@ -103,9 +103,9 @@ pub fn Amount.scale(self, factor: Ratio) -> Amount {
 
 // Rounds to the currency's smallest unit, or with `:cash` to its smallest coin.
 pub fn Amount.round(self, rounding: Round, tender: Tender = :account) -> Rounded {
-  claim result.exact == self and result.is_rounded(rounding, tender)
+  claim result.exact == self and result.is_rounded(rounding, tender) and result.exchanges.is_empty()
 
-  Rounded.of(self, rounding, tender)
+  Rounded.of(self, rounding, tender, [])
 }
 
 // Returns -1, 0 or 1 as this amount is less than, equal to or greater than `other`.

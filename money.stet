@@ -7,6 +7,7 @@ import ./amount
 import ./currency
 import ./fraction
 import ./quote
+import ./rates
 import ./ratio
 import ./rounded
 import ./total
@@ -32,3 +33,5 @@ pub type Quote = quote.Quote
 pub type InvalidQuote = quote.InvalidQuote
 pub type Side = quote.Side
 pub type Exchange = quote.Exchange
+pub type Rates = rates.Rates
+pub type NoQuote = rates.NoQuote

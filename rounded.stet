@@ -3,6 +3,7 @@ import big
 import ./amount { Amount }
 import ./currency { Tender }
 import ./fraction
+import ./quote { Exchange, Quote }
 import ./ratio { Ratio }
 
 // An amount that can be paid, and what rounding left over. The remainder is positive if the payable
@@ -11,6 +12,7 @@ pub type Rounded {
   pub readonly payable: Amount,
   pub readonly remainder: Amount,
   pub readonly exact: Amount,
+  pub readonly exchanges: List<Exchange>,  // each use of a quote that led to `exact`, in order
 }
   claim @payable.currency == @exact.currency and @remainder.currency == @exact.currency
   claim @payable.fraction().plus(@remainder.fraction()).is_worth(@exact.fraction())
@@ -18,8 +20,15 @@ pub type Rounded {
 
 pub Rounded is Equal
 
-internal fn Rounded.of(exact: Amount, rounding: Round, tender: Tender) -> Rounded {
-  claim result.exact == exact and result.is_rounded(rounding, tender)
+internal fn Rounded.of(
+  exact: Amount,
+  rounding: Round,
+  tender: Tender,
+  exchanges: [Exchange],
+) -> Rounded {
+  claim result.exact == exact
+    and result.exchanges == exchanges
+    and result.is_rounded(rounding, tender)
 
   step = exact.currency.step(tender)
   count = exact.value.rounded_steps(step, rounding)
@@ -38,7 +47,15 @@ internal fn Rounded.of(exact: Amount, rounding: Round, tender: Tender) -> Rounde
     payable: Amount { value: payable, currency: exact.currency },
     remainder: Amount { value: remainder, currency: exact.currency },
     exact,
+    exchanges,
   }
+}
+
+// Returns each quote that was used, once, in the order of first use.
+pub fn Rounded.quotes(self) -> List<Quote> {
+  var quotes = Set<Quote>()
+  for exchange in @exchanges { quotes.add(exchange.quote) }
+  quotes.keys()
 }
 
 // Whether the payable amount is the one that these choices call for.

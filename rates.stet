@@ -1,0 +1,114 @@
+// A board of quotes, and conversion through them.
+import ./amount { Amount }
+import ./currency { Currency, Tender }
+import ./quote { Exchange, Quote }
+import ./rounded { Rounded }
+
+// Has at most one quote for each pair of currencies, whichever of them is its base, so there's
+// never a choice of which applies.
+pub type Rates { quotes: Map<(Currency, Currency), Quote> }
+  claim every pair, quote in @quotes { pair == (quote.base, quote.counter) }
+  claim every pair, _ in @quotes { not @quotes.has((pair.1, pair.0)) }
+
+pub data NoQuote { from: Currency, to: Currency }
+
+pub NoQuote is Shown {
+  fn text(self) -> Text { "there's no quote between {@from} and {@to}" }
+}
+
+// Returns a board with no quotes.
+pub fn Rates.new() -> Rates {
+  claim every a: Currency {
+    every b: Currency { result.get(a, b) is none }
+  }
+
+  Rates { quotes: Map() }
+}
+
+// Returns the quote between two currencies, in either order.
+pub fn Rates.get(self, a: Currency, b: Currency) -> read Quote? {
+  claim if result is some(quote) { is_same_pair(a, b, quote.base, quote.counter) }
+
+  @quotes.get((a, b)) else @quotes.get((b, a))
+}
+
+// Adds a quote, in place of any other between its two currencies.
+pub fn Rates.put(edit self, quote: Quote) {
+  claim every a: Currency {
+    every b: Currency {
+      if is_same_pair(a, b, quote.base, quote.counter) {
+        @get(a, b) == quote
+      } else {
+        @get(a, b) == (old self).get(a, b)
+      }
+    }
+  }
+
+  _ = @quotes.swap_remove((quote.counter, quote.base))
+  @quotes[(quote.base, quote.counter)] = quote
+}
+
+// Withdraws the quote between two currencies, if there is one.
+pub fn Rates.remove(edit self, one: Currency, other: Currency) {
+  claim every a: Currency {
+    every b: Currency {
+      if is_same_pair(a, b, one, other) {
+        @get(a, b) is none
+      } else {
+        @get(a, b) == (old self).get(a, b)
+      }
+    }
+  }
+
+  _ = @quotes.swap_remove((one, other))
+  _ = @quotes.swap_remove((other, one))
+}
+
+// Converts an amount exactly, and then rounds it. An amount that's already in `to` needs no quote.
+pub fn Rates.convert(
+  self,
+  amount: Amount,
+  to: Currency,
+  rounding: Round,
+  tender: Tender = :account,
+) -> Rounded fails NoQuote {
+  claim succeeds == (amount.currency == to or @get(amount.currency, to) is not none)
+  claim if succeeds {
+    result.exact.currency == to and result.is_rounded(rounding, tender)
+  }
+
+  claim if succeeds { @leads(result.exchanges, amount, result.exact) }
+
+  exchanges = @route(amount, to)
+  Rounded.of(outcome(amount, exchanges), rounding, tender, exchanges)
+}
+
+fn Rates.route(self, amount: Amount, to: Currency) -> List<Exchange> {
+  if amount.currency == to { return [] }
+  [@exchange(amount, to)]
+}
+
+fn Rates.exchange(self, given: Amount, to: Currency) -> Exchange {
+  quote = @get(given.currency, to) else fail NoQuote { from: given.currency, to }
+  quote.exchange(given) else panic("a quote is stored under its own currencies")
+}
+
+// Returns what's held after the exchanges.
+fn outcome(start: Amount, exchanges: [Exchange]) -> Amount {
+  if exchanges.last() is some(last) { last.received } else { start }
+}
+
+// The claims above are written in terms of these definitions, which are never compiled.
+
+pub spec fn is_same_pair(a: Currency, b: Currency, c: Currency, d: Currency) -> Bool {
+  (a == c and b == d) or (a == d and b == c)
+}
+
+// Whether these exchanges, one after another, turn `start` into `end` by this board's quotes.
+pub spec fn Rates.leads(self, exchanges: [Exchange], start: Amount, end: Amount) -> Bool {
+  end == (if exchanges.last() is some(last) { last.received } else { start })
+    and every at, exchange in exchanges {
+      exchange.given == (if at == 0 { start } else { exchanges[at - 1].received })
+        and @get(exchange.given.currency, exchange.received.currency) == exchange.quote
+    }
+}

@@ -1,0 +1,58 @@
+import ./helpers { amount, chf, eur, jpy, usd }
+import ./quote { Side }
+import ./ratio { Ratio }
+
+fn board() -> Rates {
+  var rates = Rates()
+  rates.put(Quote.parse(eur, usd, buy: "1.08", sell: "1.10"))
+  rates.put(Quote.parse(eur, jpy, buy: "160", sell: "164"))
+  rates.put(Quote.parse(chf, eur, buy: "1.04", sell: "1.06"))
+  rates
+}
+
+test "a conversion gives a payable amount, a remainder and its quote" {
+  dollars = board().convert(amount("19.99 EUR"), usd, :half_even)
+  expect dollars.payable == amount("21.59 USD") and dollars.remainder == amount("-0.0008 USD")
+  expect dollars.quotes() == [Quote.parse(eur, usd, buy: "1.08", sell: "1.10")]
+  expect dollars.exchanges.map(exchange => exchange.side) == [Side.buy]
+}
+
+test "the other direction uses the other side of the same quote" {
+  euros = board().convert(amount("100 USD"), eur, :down)
+  expect euros.payable == amount("90.90 EUR") and euros.remainder == amount("1/110 EUR")
+  expect euros.exchanges.map(exchange => exchange.side) == [Side.sell]
+}
+
+test "a conversion can be paid in cash" {
+  francs = board().convert(amount("100 EUR"), chf, :down, :cash)
+  expect francs.payable == amount("94.30 CHF") and francs.exact == amount("5000/53 CHF")
+}
+
+test "an amount that's already in the currency is only rounded" {
+  dollars = Rates().convert(amount("1.005 USD"), usd, :half_up)
+  expect dollars.payable == amount("1.01 USD") and dollars.exchanges.is_empty()
+}
+
+test "without a quote it's refused, even if a way round exists or the amount is zero" {
+  expect board().convert(amount(each("5 USD", "0 USD")), jpy, :down) fails NoQuote { .. }
+  expect "{NoQuote { from: usd, to: jpy }}" == "there's no quote between USD and JPY"
+}
+
+test "a quote doesn't apply to another declaration of its currency's code" {
+  expect board().convert(amount("5 EUR"), Currency("USD", "0.001"), :down) fails NoQuote { .. }
+}
+
+test "a new quote replaces the old one, whichever way round it's written" {
+  var rates = board()
+  rates.put(each(Quote.parse(eur, usd, "2", "4"), Quote.parse(usd, eur, "0.25", "0.5")))
+  expect rates.convert(amount("1 EUR"), usd, :down).payable == amount("2 USD")
+  expect rates.convert(amount("1 USD"), eur, :down).payable == amount("0.25 EUR")
+}
+
+test "a withdrawn quote no longer applies, and earlier results keep it" {
+  var rates = board()
+  earlier = rates.convert(amount("1 EUR"), usd, :down)
+  if each(true, false) { rates.remove(eur, usd) } else { rates.remove(usd, eur) }
+  expect rates.convert(amount("1 EUR"), usd, :down) fails NoQuote { .. }
+  expect earlier.quotes()[0].buy == Ratio(108, 100) and rates.get(jpy, eur) is not none
+}
