@@ -64,27 +64,36 @@ pub fn Rates.remove(edit self, one: Currency, other: Currency) {
   _ = @quotes.swap_remove((other, one))
 }
 
-// Converts an amount exactly, and then rounds it. An amount that's already in `to` needs no quote.
+// Converts an amount exactly, and then rounds it once. It goes directly, or through `via` if that's
+// given, and never looks for another way. An amount that's already in `to` needs no quote.
 pub fn Rates.convert(
   self,
   amount: Amount,
   to: Currency,
   rounding: Round,
   tender: Tender = :account,
+  via: Currency? = none,
 ) -> Rounded fails NoQuote {
-  claim succeeds == (amount.currency == to or @get(amount.currency, to) is not none)
+  claim succeeds == @can_convert(amount.currency, to, via)
   claim if succeeds {
     result.exact.currency == to and result.is_rounded(rounding, tender)
   }
 
   claim if succeeds { @leads(result.exchanges, amount, result.exact) }
+  claim if succeeds { takes_named_way(result.exchanges, amount.currency, to, via) }
 
-  exchanges = @route(amount, to)
+  exchanges = @route(amount, to, via)
   Rounded.of(outcome(amount, exchanges), rounding, tender, exchanges)
 }
 
-fn Rates.route(self, amount: Amount, to: Currency) -> List<Exchange> {
+fn Rates.route(self, amount: Amount, to: Currency, via: Currency?) -> List<Exchange> {
   if amount.currency == to { return [] }
+  if via is some(middle) and middle != amount.currency and middle != to {
+    first = @exchange(amount, middle)
+    second = @exchange(first.received, to)
+    return [first, second]
+  }
+
   [@exchange(amount, to)]
 }
 
@@ -111,4 +120,24 @@ pub spec fn Rates.leads(self, exchanges: [Exchange], start: Amount, end: Amount)
       exchange.given == (if at == 0 { start } else { exchanges[at - 1].received })
         and @get(exchange.given.currency, exchange.received.currency) == exchange.quote
     }
+}
+
+// Whether there's a quote for each change of currency on the way.
+pub spec fn Rates.can_convert(self, from: Currency, to: Currency, via: Currency?) -> Bool {
+  middle = via else to
+  from == to
+    or ((from == middle or @get(from, middle) is not none)
+      and (middle == to or @get(middle, to) is not none))
+}
+
+// Whether the exchanges stop at the middle currency, if a third one is named, and at no other.
+pub spec fn takes_named_way(
+  exchanges: [Exchange],
+  from: Currency,
+  to: Currency,
+  via: Currency?,
+) -> Bool {
+  if from == to { return exchanges.is_empty() }
+  if via is none or via == from or via == to { return exchanges.size == 1 }
+  exchanges.size == 2 and via == exchanges[0].received.currency
 }

@@ -56,3 +56,41 @@ test "a withdrawn quote no longer applies, and earlier results keep it" {
   expect rates.convert(amount("1 EUR"), usd, :down) fails NoQuote { .. }
   expect earlier.quotes()[0].buy == Ratio(108, 100) and rates.get(jpy, eur) is not none
 }
+
+test "each half of a conversion through a middle currency uses its own side" {
+  yen = board().convert(amount("100 USD"), jpy, :half_even, via: eur)
+  expect yen.exchanges.map(exchange => "{exchange}") == [
+    "100.00 USD -> 1000/11 EUR at EUR/USD sell 1.1",
+    "1000/11 EUR -> 160000/11 JPY at EUR/JPY buy 160",
+  ]
+  expect yen.payable == amount("14545 JPY") and yen.remainder == amount("5/11 JPY")
+}
+
+test "the middle currency isn't rounded" {
+  // Rounding the 0.0090... EUR down on the way would leave nothing.
+  expect board().convert(amount("0.01 USD"), jpy, :down, via: eur).payable == amount("1 JPY")
+}
+
+test "a named middle currency is used even if there's a direct quote" {
+  var rates = board()
+  rates.put(Quote.parse(usd, jpy, "150", "151"))
+  expect rates.convert(amount("11 USD"), jpy, :down).payable == amount("1650 JPY")
+  expect rates.convert(amount("11 USD"), jpy, :down, via: eur).payable == amount("1600 JPY")
+}
+
+test "a refusal names the half that has no quote" {
+  expect refusal(amount("1 USD"), eur, via: chf) == NoQuote { from: usd, to: chf }
+  expect refusal(amount("1 EUR"), usd, via: chf) == NoQuote { from: chf, to: usd }
+}
+
+fn refusal(start: Amount, to: Currency, via: Currency) -> NoQuote? {
+  rates = board()
+  _ = rates.convert(start, to, :down, via: via) catch missing { return missing }
+  none
+}
+
+test "a middle currency that's one of the two ends changes nothing" {
+  direct = board().convert(amount("7 USD"), eur, :down)
+  expect board().convert(amount("7 USD"), eur, :down, via: each(usd, eur)) == direct
+  expect board().convert(amount("7 USD"), usd, :down, via: eur).payable == amount("7 USD")
+}
