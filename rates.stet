@@ -1,8 +1,11 @@
 // A board of quotes, and conversion through them.
 import ./amount { Amount }
 import ./currency { Currency, Tender }
+import ./fraction { Fraction, whole }
 import ./quote { Exchange, Quote }
+import ./ratio { Ratio }
 import ./rounded { Rounded }
+import ./total { Total }
 
 // Has at most one quote for each pair of currencies, whichever of them is its base, so there's
 // never a choice of which applies.
@@ -79,6 +82,7 @@ pub fn Rates.convert(
     result.exact.currency == to and result.is_rounded(rounding, tender)
   }
 
+  claim if succeeds { result.exact.fraction().is_worth(@worth(amount, to, via)) }
   claim if succeeds { @leads(result.exchanges, amount, result.exact) }
   claim if succeeds { takes_named_way(result.exchanges, amount.currency, to, via) }
 
@@ -86,18 +90,86 @@ pub fn Rates.convert(
   Rounded.of(outcome(amount, exchanges), rounding, tender, exchanges)
 }
 
-fn Rates.route(self, amount: Amount, to: Currency, via: Currency?) -> List<Exchange> {
+// Converts each part of a total as `convert` does, adds them up exactly, and rounds only the sum.
+// If any part has no quote, the whole total is refused.
+pub fn Rates.convert_total(
+  self,
+  total: Total,
+  to: Currency,
+  rounding: Round,
+  tender: Tender = :account,
+  via: Currency? = none,
+) -> Rounded fails NoQuote {
+  claim succeeds == every part in total.parts() { @can_convert(part.currency, to, via) }
+  claim if succeeds {
+    result.exact.currency == to and result.is_rounded(rounding, tender)
+  }
+
+  claim if succeeds {
+    result.exact.fraction().is_worth(@worth_of_all(total.parts(), to, via))
+  }
+
+  parts = total.parts()
+  var sum = Ratio.from_int(0), exchanges = List<Exchange>()
+  for at, part in parts {
+    invariant sum.fraction().is_worth(@worth_of_all(parts[..at], to, via))
+    invariant every done in parts[..at] { @can_convert(done.currency, to, via) }
+
+    route = @route(part, to, via)
+    converted = outcome(part, route)
+    spec before = sum.fraction()
+    sum = sum.add(converted.value)
+    proof fraction.sum_step(
+      sum.fraction(),
+      before,
+      converted.fraction(),
+      @worth_of_all(parts[..at], to, via),
+      @worth(part, to, via),
+    )
+    exchanges.append(route)
+  }
+
+  Rounded.of(Amount { value: sum, currency: to }, rounding, tender, exchanges)
+}
+
+// Returns the exchanges that turn an amount into `to`.
+fn Rates.route(self, amount: Amount, to: Currency, via: Currency?) -> List<Exchange> fails NoQuote {
+  claim succeeds == @can_convert(amount.currency, to, via)
+  claim if succeeds { @leads(result, amount, outcome(amount, result)) }
+  claim if succeeds { takes_named_way(result, amount.currency, to, via) }
+  claim if succeeds { outcome(amount, result).currency == to }
+  claim if succeeds {
+    outcome(amount, result).fraction().is_worth(@worth(amount, to, via))
+  }
+
   if amount.currency == to { return [] }
   if via is some(middle) and middle != amount.currency and middle != to {
     first = @exchange(amount, middle)
     second = @exchange(first.received, to)
+    proof fraction.product_step(
+      second.received.fraction(),
+      first.received.fraction(),
+      amount.fraction().times(@rate(amount.currency, middle)),
+      @rate(middle, to),
+    )
     return [first, second]
   }
 
   [@exchange(amount, to)]
 }
 
-fn Rates.exchange(self, given: Amount, to: Currency) -> Exchange {
+fn Rates.exchange(self, given: Amount, to: Currency) -> Exchange fails NoQuote {
+  claim succeeds == (@get(given.currency, to) is not none)
+  claim if succeeds {
+    result.given == given
+      and result.received.currency == to
+      and @get(given.currency, to) == result.quote
+  }
+
+  claim if succeeds {
+    result.received.fraction().is_worth(given.fraction().times(@rate(given.currency, to)))
+  }
+
   quote = @get(given.currency, to) else fail NoQuote { from: given.currency, to }
   quote.exchange(given) else panic("a quote is stored under its own currencies")
 }
@@ -140,4 +212,24 @@ pub spec fn takes_named_way(
   if from == to { return exchanges.is_empty() }
   if via is none or via == from or via == to { return exchanges.size == 1 }
   exchanges.size == 2 and via == exchanges[0].received.currency
+}
+
+// What one of `from` fetches in `to` by their own quote, or zero if they have none.
+pub spec fn Rates.rate(self, from: Currency, to: Currency) -> Fraction {
+  quote = @get(from, to) else return whole(0)
+  if quote.base == from { quote.buy.fraction() } else { quote.sell.fraction().inverse() }
+}
+
+// What an amount fetches in `to`.
+pub spec fn Rates.worth(self, amount: Amount, to: Currency, via: Currency?) -> Fraction {
+  from = amount.currency
+  middle = via else to
+  if from == to { return amount.fraction() }
+  if middle == from or middle == to { return amount.fraction().times(@rate(from, to)) }
+  amount.fraction().times(@rate(from, middle)).times(@rate(middle, to))
+}
+
+pub spec fn Rates.worth_of_all(self, amounts: [Amount], to: Currency, via: Currency?) -> Fraction {
+  last = amounts.last() else return whole(0)
+  @worth_of_all(amounts[..amounts.size - 1], to, via).plus(@worth(last, to, via))
 }

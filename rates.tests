@@ -1,6 +1,5 @@
 import ./helpers { amount, chf, eur, jpy, usd }
 import ./quote { Side }
-import ./ratio { Ratio }
 
 fn board() -> Rates {
   var rates = Rates()
@@ -93,4 +92,37 @@ test "a middle currency that's one of the two ends changes nothing" {
   direct = board().convert(amount("7 USD"), eur, :down)
   expect board().convert(amount("7 USD"), eur, :down, via: each(usd, eur)) == direct
   expect board().convert(amount("7 USD"), usd, :down, via: eur).payable == amount("7 USD")
+}
+
+test "a mixed total becomes one figure, with the quotes of all its parts" {
+  total = Total.of([amount("5 USD"), amount("10 EUR"), amount("1640 JPY"), amount("-10 CHF")])
+  dollars = board().convert_total(total, usd, :half_even, via: eur)
+  expect dollars.payable == amount("15.37 USD") and dollars.remainder == amount("-0.002 USD")
+  expect dollars.exchanges.map(exchange => "{exchange}") == [
+    "-10.00 CHF -> -10.40 EUR at CHF/EUR buy 1.04",
+    "-10.40 EUR -> -11.232 USD at EUR/USD buy 1.08",
+    "10.00 EUR -> 10.80 USD at EUR/USD buy 1.08",
+    "1640 JPY -> 10.00 EUR at EUR/JPY sell 164",
+    "10.00 EUR -> 10.80 USD at EUR/USD buy 1.08",
+  ]
+  expect dollars.quotes().map(quote => "{quote.base}/{quote.counter}")
+    == ["CHF/EUR", "EUR/USD", "EUR/JPY"]
+}
+
+test "a total is rounded once, and not part by part" {
+  // Each part is worth less than a cent.
+  total = Total.of([amount("0.01 USD"), amount("1 JPY")])
+  expect board().convert_total(total, eur, :down).payable == amount("0.01 EUR")
+}
+
+test "one part without a quote refuses the whole total, unless it comes to zero" {
+  var total = Total.of([amount("1 EUR"), amount("1 JPY")])
+  expect board().convert_total(total, usd, :down) fails NoQuote { .. }
+  total.sub(amount("1 JPY"))
+  expect board().convert_total(total, usd, :down).payable == amount("1.08 USD")
+}
+
+test "an empty total is zero in any currency" {
+  francs = Rates().convert_total(Total(), chf, :up, :cash)
+  expect francs.payable == amount("0 CHF") and francs.quotes().is_empty()
 }
