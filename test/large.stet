@@ -1,0 +1,47 @@
+// Runs the built package on far more data than a shop has, and checks the answers.
+import money { Amount, Currency, Quote, Rates, Ratio, Total }
+
+const currency_count = 200
+const line_count = 200_000
+
+fn main() {
+  many_lines()
+  long_chain()
+}
+
+// Every part is converted at its own selling rate, so the sum's denominator grows very large.
+fn many_lines() {
+  home = Currency("HOME", "0.01")
+  var currencies = List<Currency>(), rates = Rates(), total = Total()
+  for n in 0..currency_count {
+    currency = Currency("C{n}", "0.01")
+    rates.put(Quote(home, currency, Ratio(1, 2), selling_rate(n)))
+    currencies.push(currency)
+  }
+
+  for line in 0..line_count {
+    total.add(Amount.from_units(199, currencies[line % currency_count]))
+  }
+
+  result = rates.convert_total(total, home, :half_even)
+  var expected = Ratio(0, 1)
+  for n in 0..currency_count { expected = expected.add(Ratio(1990, 1).div(selling_rate(n))) }
+  if result.payable.add(result.remainder).value != expected { panic("the total is wrong") }
+  if result.quotes().size != currency_count { panic("a quote is missing") }
+  Console.print("{line_count} lines in {currency_count} currencies come to {result.payable}")
+}
+
+fn selling_rate(n: Int) -> Ratio { Ratio(1_000_003 + 7919 * n, 1_000_000) }
+
+// Ten years of daily interest, with no rounding, is a number of some 20,000 digits.
+fn long_chain() {
+  start = Amount.parse("1000", Currency("USD", "0.01"))
+  daily = Ratio.parse("1.000137")
+  var balance = start
+  for _ in 0..3650 { balance = balance.scale(daily) }
+
+  payable = balance.round(:half_even).payable
+  if "{payable}" != "1648.75 USD" { panic("the balance is wrong") }
+  if Ratio.parse("{balance.value}") != balance.value { panic("the balance doesn't read back") }
+  Console.print("ten years of interest come to {payable}")
+}
