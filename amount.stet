@@ -98,7 +98,7 @@ pub fn Amount.scale(self, factor: Ratio) -> Amount {
   claim result.currency == @currency
   claim result.fraction().is_worth(@fraction().times(factor.fraction()))
 
-  Amount { value: @value.mul(factor), currency: @currency }
+  Amount { value: @value.mul(factor), currency: copy @currency }
 }
 
 // Rounds to the currency's smallest unit, or with `:cash` to its smallest coin.

@@ -68,8 +68,21 @@ pub fn Ratio.neg(self) -> Ratio {
 pub fn Ratio.add(self, other: Ratio) -> Ratio {
   claim result.fraction().is_worth(@fraction().plus(other.fraction()))
 
-  numerator = @numerator.mul(other.denominator).add(other.numerator.mul(@denominator))
-  reduce(numerator, @denominator.mul(other.denominator))
+  // Only a factor that the denominators share can cancel (Knuth, 4.5.1). That spares a long running
+  // sum the cost of a gcd of two long numbers.
+  shared = @denominator.magnitude.gcd(other.denominator.magnitude).to_integer()
+  own_rest = divide_out(@denominator, shared)
+  other_rest = divide_out(other.denominator, shared)
+  sum = reduce(@numerator.mul(other_rest).add(other.numerator.mul(own_rest)), shared)
+  proof fraction.shared_bottom(
+    @fraction(),
+    other.fraction(),
+    shared.value(),
+    own_rest.value(),
+    other_rest.value(),
+    sum.fraction(),
+  )
+  Ratio { numerator: sum.numerator, denominator: sum.denominator.mul(own_rest).mul(other_rest) }
 }
 
 pub fn Ratio.sub(self, other: Ratio) -> Ratio {
@@ -82,7 +95,14 @@ pub fn Ratio.mul(self, other: Ratio) -> Ratio {
   claim result.fraction().is_worth(@fraction().times(other.fraction()))
   claim (result.fraction().top == 0) == (@fraction().top == 0 or other.fraction().top == 0)
 
-  reduce(@numerator.mul(other.numerator), @denominator.mul(other.denominator))
+  // Canceling crosswise leaves lowest terms too, and is far faster if only one number is long.
+  left = reduce(@numerator, other.denominator)
+  right = reduce(other.numerator, @denominator)
+  proof fraction.crosswise(@fraction(), other.fraction(), left.fraction(), right.fraction())
+  Ratio {
+    numerator: left.numerator.mul(right.numerator),
+    denominator: left.denominator.mul(right.denominator),
+  }
 }
 
 pub fn Ratio.div(self, divisor: Ratio) -> Ratio fails DivisionByZero {

@@ -85,3 +85,21 @@ test "a number of thousands of digits reads back the same" {
 test "any text is read or refused" (text: Text) {
   if Ratio.read(text) is some(number) { expect Ratio.read("{number}") == number }
 }
+
+// Small numbers often share factors, which is where the shortcuts in `add` and `mul` could slip.
+test "every small sum and product is in lowest terms" {
+  var numbers = Set<Ratio>()
+  for top in -12..=12 {
+    for bottom in 1..=12 { numbers.add(Ratio(top, bottom)) }
+  }
+
+  for x in numbers {
+    for y in numbers {
+      expect is_in_lowest_terms(x.add(y)) and is_in_lowest_terms(x.mul(y))
+    }
+  }
+}
+
+fn is_in_lowest_terms(number: Ratio) -> Bool {
+  number.numerator.magnitude.gcd(number.denominator.magnitude).to_u64() == 1
+}

@@ -119,3 +119,29 @@ internal proof fn no_gain(start: Fraction, first: Fraction, second: Fraction, en
 
   same_order(end.negated(), start.times(first).times(second).negated(), start.negated())
 }
+
+// The bottoms of a product's two factors can be swapped.
+internal proof fn crosswise(a: Fraction, b: Fraction, left: Fraction, right: Fraction) {
+  require left.is_worth(Fraction { top: a.top, bottom: b.bottom })
+  require right.is_worth(Fraction { top: b.top, bottom: a.bottom })
+
+  claim left.times(right).is_worth(a.times(b))
+
+  prove (left.top * b.bottom) * (right.top * a.bottom)
+    == (a.top * left.bottom) * (b.top * right.bottom)
+}
+
+// A sum can be worked out over a factor that the two bottoms share.
+internal proof fn shared_bottom(
+  a: Fraction,
+  b: Fraction,
+  shared: Int,
+  a_rest: Int,
+  b_rest: Int,
+  sum: Fraction,
+) {
+  require a_rest > 0, b_rest > 0, a.bottom == a_rest * shared, b.bottom == b_rest * shared
+  require sum.is_worth(Fraction { top: a.top * b_rest + b.top * a_rest, bottom: shared })
+
+  claim Fraction { top: sum.top, bottom: sum.bottom * a_rest * b_rest }.is_worth(a.plus(b))
+}
