@@ -3,6 +3,8 @@
 
 pub module
 
+must only panic explicitly
+
 import ./amount
 import ./currency
 import ./fraction

@@ -232,13 +232,8 @@ fn Ratio.decimal_digits(self) -> (Text, Text)? {
   if not division.remainder.is_zero() { return none }
 
   digits = division.quotient.decimal().pad_start(enough_places + 1, '0')
-  point = digits.size - enough_places
-  var places: Text = digits[point..]
-  while places.ends_with("0") {
-    decreases places.size
-
-    _ = places.pop()
-  }
-
-  (digits[..point], places)
+  (
+    digits.first_bytes(digits.size - enough_places),
+    digits.last_bytes(enough_places).trim_end_chars("0"),
+  )
 }
