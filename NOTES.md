@@ -13,3 +13,14 @@
 5. A conversion uses the side of the quote that matches its direction, and is refused if no quote applies.
 6. The quotes that a result shows are the ones that produced it.
 7. Nobody makes money by changing it there and back through a quote, rounding aside.
+
+## Other rules
+- A currency is its whole declaration. Two that share a code but differ in a unit are different currencies, and neither can use the other's quotes.
+- A code is any text that isn't blank, and is compared exactly. A unit is any positive number, and a cash unit has to be a whole number of smallest units.
+- A quote is refused if its currencies are the same, a rate isn't positive, or its buying rate is above its selling rate. Quotes aren't checked against each other, so a loop through three currencies can gain.
+- A new quote replaces the one for its pair, even if that had the other base. Quotes don't expire.
+- A remainder is the exact amount minus the payable one, so it's negative if the payable one is higher.
+- An amount that's already in the target currency uses no quote, even with `via`. A `via` that's one of the two ends means a direct conversion. Any other `via` is used even if there's a direct quote.
+- A zero amount needs a quote like any other. But a total drops a part that comes to zero, so that part needs none.
+- A total lists its parts in the order of their codes, and prints as "0" if it has none. If one part has no quote, its whole conversion is refused.
+- `to_units` never rounds. It fails if the amount isn't a whole number of units, or if that number doesn't fit in an Int.

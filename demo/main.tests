@@ -1,0 +1,13 @@
+import system { FakeLog, FakeStdout }
+
+test "the expense report" {
+  var stdout = FakeStdout.new()
+  code = with Console = edit stdout, Log = FakeLog.new() { main() }
+  expect code == 0
+  expect stdout.out.utf8_lossy().lines().first_items(4) == [
+    "My share of dinner: 33.35 CHF, remainder -1/60 CHF",
+    "Receipts: 33.35 CHF + 179.80 EUR + 4300 JPY",
+    "Directly: there's no quote between CHF and USD",
+    "Through euros: 260.73 USD, remainder -0.00225 USD",
+  ]
+}
