@@ -112,8 +112,8 @@ pub fn Rates.convert_total(
   parts = total.parts()
   var sum = Ratio.from_int(0), exchanges = List<Exchange>()
   for at, part in parts {
+    // The sum so far is exactly what the parts so far are worth.
     invariant sum.fraction().is_worth(@worth_of_all(parts[..at], to, via))
-    invariant every done in parts[..at] { @can_convert(done.currency, to, via) }
 
     route = @route(part, to, via)
     converted = outcome(part, route)

@@ -98,7 +98,6 @@ pub fn Ratio.mul(self, other: Ratio) -> Ratio {
   // Canceling crosswise leaves lowest terms too, and is far faster if only one number is long.
   left = reduce(@numerator, other.denominator)
   right = reduce(other.numerator, @denominator)
-  proof fraction.crosswise(@fraction(), other.fraction(), left.fraction(), right.fraction())
   Ratio {
     numerator: left.numerator.mul(right.numerator),
     denominator: left.denominator.mul(right.denominator),

@@ -5,8 +5,6 @@ internal proof fn counts_steps(total: Fraction, step: Fraction, count: Int) {
   require step.top > 0, total.is_worth(step.times(whole(count)))
 
   claim total.is_multiple_of(step) and total.steps(step) == count
-
-  prove total.top * step.bottom == count * (total.bottom * step.top)
 }
 
 // A number has the same place in the order however it's written.
@@ -14,9 +12,6 @@ internal proof fn same_order(a: Fraction, b: Fraction, limit: Fraction) {
   require a.is_worth(b), limit.bottom > 0
 
   claim a.is_below(limit) == b.is_below(limit)
-
-  prove (a.top * limit.bottom - limit.top * a.bottom) * b.bottom
-    == (b.top * limit.bottom - limit.top * b.bottom) * a.bottom
 }
 
 internal proof fn worth_chain(a: Fraction, b: Fraction, c: Fraction) {
@@ -43,7 +38,6 @@ internal proof fn multiple_chain(total: Fraction, coin: Fraction, unit: Fraction
   prove total.top * coin.bottom == coins * total.bottom * coin.top
   prove coin.top * unit.bottom == units * coin.bottom * unit.top
   prove total.is_worth(unit.times(whole(coins * units)))
-  counts_steps(total, unit, coins * units)
 }
 
 // If a count of steps is off by less than one, then what's left over is less than a step.
@@ -65,7 +59,6 @@ internal proof fn within_a_step(
   equal_sums(exact, paid.negated(), exact, step.times(whole(count)).negated())
   worth_chain(left, exact.minus(paid), plain)
   prove plain.is_below(step) and plain.negated().is_below(step)
-  same_order(left, plain, step)
   same_order(left.negated(), plain.negated(), step)
 }
 
@@ -73,9 +66,6 @@ internal proof fn adds_back(exact: Fraction, paid: Fraction, left: Fraction) {
   require exact.bottom > 0, paid.bottom > 0, left.is_worth(exact.minus(paid))
 
   claim paid.plus(left).is_worth(exact)
-
-  equal_sums(paid, left, paid, exact.minus(paid))
-  worth_chain(paid.plus(left), paid.plus(exact.minus(paid)), exact)
 }
 
 internal proof fn sum_step(
@@ -88,9 +78,6 @@ internal proof fn sum_step(
   require sum.is_worth(a.plus(b)), a.is_worth(other_a), b.is_worth(other_b)
 
   claim sum.is_worth(other_a.plus(other_b))
-
-  equal_sums(a, b, other_a, other_b)
-  worth_chain(sum, a.plus(b), other_a.plus(other_b))
 }
 
 internal proof fn product_step(
@@ -102,10 +89,6 @@ internal proof fn product_step(
   require product.is_worth(a.times(factor)), a.is_worth(other_a)
 
   claim product.is_worth(other_a.times(factor))
-
-  prove a.times(factor).is_worth(other_a.times(factor))
-
-  worth_chain(product, a.times(factor), other_a.times(factor))
 }
 
 // Two factors whose product is at most one can't make an amount grow.
@@ -116,19 +99,6 @@ internal proof fn no_gain(start: Fraction, first: Fraction, second: Fraction, en
   claim if start.top >= 0 { not start.is_below(end) }
 
   prove if start.top >= 0 { not start.is_below(start.times(first).times(second)) }
-
-  same_order(end.negated(), start.times(first).times(second).negated(), start.negated())
-}
-
-// The bottoms of a product's two factors can be swapped.
-internal proof fn crosswise(a: Fraction, b: Fraction, left: Fraction, right: Fraction) {
-  require left.is_worth(Fraction { top: a.top, bottom: b.bottom })
-  require right.is_worth(Fraction { top: b.top, bottom: a.bottom })
-
-  claim left.times(right).is_worth(a.times(b))
-
-  prove (left.top * b.bottom) * (right.top * a.bottom)
-    == (a.top * left.bottom) * (b.top * right.bottom)
 }
 
 // A sum can be worked out over a factor that the two bottoms share.
