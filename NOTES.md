@@ -13,6 +13,7 @@
 5. A conversion uses the side of the quote that matches its direction, and is refused if no quote applies.
 6. The quotes that a result shows are the ones that produced it.
 7. Nobody makes money by changing it there and back through a quote, rounding aside.
+8. Equal totals list the same parts in the same order, however they were added up.
 
 ## Other rules
 - A currency is its whole declaration. Two that share a code but differ in a unit are different currencies, and neither can use the other's quotes.
@@ -22,5 +23,5 @@
 - A remainder is the exact amount minus the payable one, so it's negative if the payable one is higher.
 - An amount that's already in the target currency uses no quote, even with `via`. A `via` that's one of the two ends means a direct conversion. Any other `via` is used even if there's a direct quote.
 - A zero amount needs a quote like any other. But a total drops a part that comes to zero, so that part needs none.
-- A total lists its parts in the order of their codes, and prints as "0" if it has none. If one part has no quote, its whole conversion is refused.
+- A total lists its parts in the order of their codes. Of two that share a code, the one with the larger unit comes first, or if those are equal, the one with the larger coin. A total prints as "0" if it has none. If one part has no quote, its whole conversion is refused.
 - `to_units` never rounds. It fails if the amount isn't a whole number of units, or if that number doesn't fit in an Int.

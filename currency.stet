@@ -40,6 +40,14 @@ pub fn Currency.new(code: Str, unit: Str, cash_unit: Str? = none) -> Currency
   Currency { code, unit: smallest, cash_unit: coin }
 }
 
+// The order in which currencies are listed: by code, then the larger unit first, and then the
+// larger coin. Every field has a say, so that two different currencies never tie.
+pub fn Currency.is_before(self, other: Currency) -> Bool {
+  if @code != other.code { return @code < other.code }
+  by_unit = @unit.compare(other.unit)
+  if by_unit != 0 { by_unit > 0 } else { @cash_unit.compare(other.cash_unit) > 0 }
+}
+
 // How an amount is paid: to or from an account, as by card, or in coins and notes.
 pub type Tender = account | cash
 

@@ -69,7 +69,7 @@ pub fn Total.get(self, currency: Currency) -> Amount {
   Amount { value: @figures.get(currency) else Ratio.from_int(0), currency }
 }
 
-// Returns each part that isn't zero, in the order of their codes.
+// Returns each part that isn't zero, in the order of `Currency.is_before`.
 pub fn Total.parts(self) -> List<Amount> {
   claim every part in result {
     part.fraction() == @held(part.currency) and part.fraction().top != 0
@@ -84,7 +84,7 @@ pub fn Total.parts(self) -> List<Amount> {
   }
 
   var parts = @figures.map((currency, value) => Amount { value, currency })
-  parts.sort_by(part => part.currency.code[..])
+  parts.sort_with((a, b) => a.currency.is_before(b.currency))
   parts
 }
 

@@ -23,6 +23,22 @@ test "two declarations that only share a code keep separate figures" {
   expect "{total}" == "1.00 USD + 1.000 USD"
 }
 
+test "parts that share a code have one order, whatever the order of adding" {
+  parts = [
+    Amount.parse("1", Currency("EUR", "0.001")),
+    Amount.parse("2", Currency("USD", "0.01", cash_unit: "0.05")),
+    Amount.parse("3", Currency("USD", "0.01")),
+    Amount.parse("4", Currency("USD", "0.001", cash_unit: "1")),
+  ]
+
+  var left = List<Amount>(), total = Total()
+  left.extend(parts)
+  while not left.is_empty() { total.add(left.remove(each(0..left.size))) }
+  expect total.parts() == parts
+  expect total.round(:down).map(rounded => rounded.exact) == parts
+  expect "{total}" == "1.000 EUR + 2.00 USD + 3.00 USD + 4.000 USD"
+}
+
 test "each part is rounded in its own currency" {
   shares = Total.of([amount("100 JPY"), amount("10 CHF")]).scale(Ratio(1, 3)).round(:half_up, :cash)
   expect shares.map(share => share.payable) == [amount("3.35 CHF"), amount("33 JPY")]
