@@ -61,6 +61,6 @@ For amounts of any size:
 - Changing a positive amount there and back through a quote never gains anything, before rounding.
 - Putting or removing a quote changes that pair alone.
 
-The proofs are about calls that return. Reducing a fraction uses a greatest common divisor that isn't proved, so that it divides evenly is checked on every call.
+The proofs are about calls that return.
 
 Only tested: printing, and reading currencies, amounts and quotes from text; that fractions are in lowest terms, which `==` relies on; the order of a total's parts; the exchanges shown for a total; and `quotes()`. The tests also compare conversions with a separate model, and run 200,000 lines in 200 currencies.

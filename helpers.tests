@@ -1,4 +1,6 @@
 // Currencies and shorthand for the tests.
+import big { Integer, Nat }
+import random { Rng }
 import ./amount { Amount }
 import ./currency { Currency }
 
@@ -17,4 +19,13 @@ pub fn amount(text: Str) -> Amount {
   currency =
     [usd, eur, jpy, chf].first_where(known => known.code == code) else panic("no such currency")
   Amount.parse(number, currency)
+}
+
+// Returns a number of either sign and of 1 to 400 bits, which is never zero. Generated arguments
+// lean toward small numbers, so they would seldom be this long.
+pub fn long_integer(edit rng: Rng) -> Integer {
+  var bytes = List<u8>()
+  for _ in 0..50 { bytes.push(u8(rng.below(256))) }
+  number = Nat.from_bytes(bytes).low_bits(rng.below(400)).to_integer().add_int(1)
+  if rng.below(2) == 0 { number } else { number.neg() }
 }

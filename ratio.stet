@@ -2,6 +2,7 @@
 import big { Integer, Nat }
 import decimal
 import system
+import ./divisors { gcd }
 import ./fraction { Fraction, whole }
 
 // A Ratio is kept in lowest terms, so `==` compares values.
@@ -70,7 +71,8 @@ pub fn Ratio.add(self, other: Ratio) -> Ratio {
 
   // Only a factor that the denominators share can cancel (Knuth, 4.5.1). That spares a long running
   // sum the cost of a gcd of two long numbers.
-  shared = @denominator.magnitude.gcd(other.denominator.magnitude).to_integer()
+  shared = gcd(@denominator, other.denominator)
+  proof divisors.gcd_divides(@denominator.value(), other.denominator.value())
   own_rest = divide_out(@denominator, shared)
   other_rest = divide_out(other.denominator, shared)
   sum = reduce(@numerator.mul(other_rest).add(other.numerator.mul(own_rest)), shared)
@@ -156,17 +158,19 @@ fn reduce(numerator: Integer, denominator: Integer) -> Ratio {
 
   claim result.fraction().is_worth(Fraction { top: numerator.value(), bottom: denominator.value() })
 
-  common = numerator.magnitude.gcd(denominator.magnitude).to_integer()
+  common = gcd(numerator, denominator)
+  proof divisors.gcd_divides(numerator.value(), denominator.value())
   Ratio { numerator: divide_out(numerator, common), denominator: divide_out(denominator, common) }
 }
 
-// big's gcd isn't proved, so this checks that it divides, and a fault in it can't change a value.
 fn divide_out(n: Integer, factor: Integer) -> Integer {
+  proved require factor.value() > 0 and n.value() % factor.value() == 0
+
   claim result.value() * factor.value() == n.value() and factor.value() != 0
   claim if n.value() > 0 and factor.value() >= 0 { result.value() > 0 }
 
+  if factor.to_int() == 1 { return n }  // This is the usual case, and a division costs more.
   division = n.div_rem_truncated(factor) else panic("a greatest common divisor isn't zero")
-  if not division.remainder.is_zero() { panic("a greatest common divisor leaves no remainder") }
   division.quotient
 }
 

@@ -1,0 +1,109 @@
+// Facts about greatest common divisors that the package's proofs use.
+part of divisors
+
+spec data Pair { first: Int, second: Int }
+
+// Bézout's identity: the gcd is a sum of multiples of the two numbers.
+spec fn bezout(a: Int, b: Int) -> Pair {
+  decreases b.abs()
+
+  claim result.first * a + result.second * b == gcd_of(a, b)
+
+  if b == 0 { return Pair { first: a.sign(), second: 0 } }
+  next = bezout(b, a % b)
+  Pair { first: next.second, second: next.first - (a / b) * next.second }
+}
+
+// What's left of the two numbers without their gcd.
+spec fn cofactors(a: Int, b: Int) -> Pair {
+  decreases b.abs()
+
+  claim result.first * gcd_of(a, b) == a and result.second * gcd_of(a, b) == b
+
+  if b == 0 { return Pair { first: a.sign(), second: 0 } }
+  next = cofactors(b, a % b)
+  Pair { first: (a / b) * next.first + next.second, second: next.first }
+}
+
+// A common divisor that's also a sum of multiples of the two numbers is the greatest.
+proof fn certify(divisor: Int, a: Int, b: Int, rest: Pair, weights: Pair) {
+  require divisor >= 0, rest.first * divisor == a, rest.second * divisor == b
+  require weights.first * a + weights.second * b == divisor
+
+  claim divisor == gcd_of(a, b)
+
+  greatest = gcd_of(a, b)
+  up = bezout(a, b).first * rest.first + bezout(a, b).second * rest.second
+  down = weights.first * cofactors(a, b).first + weights.second * cofactors(a, b).second
+  prove greatest == up * divisor
+  prove divisor == down * greatest
+  mutual_multiples(divisor, greatest, up, down)
+}
+
+proof fn mutual_multiples(a: Int, b: Int, up: Int, down: Int) {
+  require a >= 0, b >= 0, b == up * a, a == down * b
+
+  claim a == b
+}
+
+// A change of the two numbers that can be undone in whole numbers keeps their gcd.
+proof fn same_gcd(a: Int, b: Int, p: Int, q: Int, r: Int, s: Int) {
+  require (p * s - q * r).abs() == 1
+
+  claim gcd_of(p * a + q * b, r * a + s * b) == gcd_of(a, b)
+
+  sign = p * s - q * r
+  rest = cofactors(a, b)
+  weights = bezout(a, b)
+  new_a = p * a + q * b
+  new_b = r * a + s * b
+  prove sign * (s * new_a - q * new_b) == a and sign * (p * new_b - r * new_a) == b
+  certify(
+    gcd_of(a, b),
+    new_a,
+    new_b,
+    Pair { first: p * rest.first + q * rest.second, second: r * rest.first + s * rest.second },
+    Pair {
+      first: sign * (weights.first * s - weights.second * r),
+      second: sign * (weights.second * p - weights.first * q),
+    },
+  )
+}
+
+internal proof fn gcd_divides(a: Int, b: Int) {
+  claim if gcd_of(a, b) > 0 { a % gcd_of(a, b) == 0 and b % gcd_of(a, b) == 0 }
+  claim gcd_of(a, b) <= max(a.abs(), b.abs())
+
+  prove cofactors(a, b).first * gcd_of(a, b) == a
+  prove cofactors(a, b).second * gcd_of(a, b) == b
+}
+
+// A common divisor that the gcd divides is the gcd.
+proof fn is_the_gcd(divisor: Int, a: Int, b: Int) {
+  claim if divisor > 0
+      and gcd_of(a, b) > 0
+      and a % divisor == 0
+      and b % divisor == 0
+      and divisor % gcd_of(a, b) == 0 {
+    divisor == gcd_of(a, b)
+  }
+
+  if divisor > 0
+      and gcd_of(a, b) > 0
+      and a % divisor == 0
+      and b % divisor == 0
+      and divisor % gcd_of(a, b) == 0 {
+    mutual_multiples(
+      divisor,
+      gcd_of(a, b),
+      bezout(a, b).first * (a / divisor) + bezout(a, b).second * (b / divisor),
+      divisor / gcd_of(a, b),
+    )
+  }
+}
+
+internal proof fn ignores_signs(a: Int, b: Int) {
+  claim gcd_of(a.abs(), b.abs()) == gcd_of(a, b)
+
+  same_gcd(a, b, if a < 0 { -1 } else { 1 }, 0, 0, if b < 0 { -1 } else { 1 })
+}
