@@ -14,6 +14,7 @@
 6. The quotes that a result shows are the ones that produced it.
 7. Nobody makes money by changing it there and back through a quote, rounding aside.
 8. Equal totals list the same parts in the same order, however they were added up.
+9. `==` goes by value, however a number was written or worked out.
 
 ## Other rules
 - A currency is its whole declaration. Two that share a code but differ in a unit are different currencies, and neither can use the other's quotes.

@@ -52,6 +52,7 @@ demo/main.stet is an expense report to start from. Build it with `stet build dem
 ## What's proved
 
 For amounts of any size:
+- Fractions are always in lowest terms. So `==` on ratios and amounts goes by value, and two declarations are one currency exactly when their codes and the values of both units agree.
 - Adding, subtracting or comparing two amounts fails exactly when their currencies differ. Adding to a total changes only that currency's figure.
 - Sums, differences and scaling are exact, for amounts and for totals.
 - The payable amount plus the remainder is the exact amount, all in one currency.
@@ -63,4 +64,4 @@ For amounts of any size:
 
 The proofs are about calls that return.
 
-Only tested: printing, and reading currencies, amounts and quotes from text; that fractions are in lowest terms, which `==` relies on; the order of a total's parts; the exchanges shown for a total; and `quotes()`. The tests also compare conversions with a separate model, and run 200,000 lines in 200 currencies.
+Only tested: printing, and reading currencies, amounts and quotes from text; the order of a total's parts; the exchanges shown for a total; and `quotes()`. The tests also compare conversions with a separate model, and run 200,000 lines in 200 currencies.

@@ -16,6 +16,9 @@ pub spec fn gcd_of(a: Int, b: Int) -> Int {
   if b == 0 { a.abs() } else { gcd_of(b, a % b) }
 }
 
+// Whether the two numbers share no factor.
+pub spec fn are_coprime(a: Int, b: Int) -> Bool { gcd_of(a, b) == 1 }
+
 pub fn gcd(x: Integer, y: Integer) -> Integer {
   claim result.value() == gcd_of(x.value(), y.value())
 

@@ -1,7 +1,26 @@
 // Laws about several calls. This file is only here for its proofs, and users can't import it.
 import ./amount { Amount }
+import ./currency { Currency }
 import ./fraction
 import ./quote { Quote }
+
+// `==` on amounts goes by what they're worth, however each was worked out.
+pub proof fn amounts_equal_by_value(a: Amount, b: Amount) {
+  claim (a == b) == (a.currency == b.currency and a.fraction().is_worth(b.fraction()))
+
+  a.value.equals_by_value(b.value)
+}
+
+// Two declarations are one currency exactly when their codes and their units' values agree.
+pub proof fn currencies_equal_by_value(a: Currency, b: Currency) {
+  claim (a == b)
+    == (a.code == b.code
+      and a.unit.fraction().is_worth(b.unit.fraction())
+      and a.cash_unit.fraction().is_worth(b.cash_unit.fraction()))
+
+  a.unit.equals_by_value(b.unit)
+  a.cash_unit.equals_by_value(b.cash_unit)
+}
 
 // Nobody makes money by changing it there and back.
 pub fn there_and_back(quote: Quote, start: Amount) -> Amount? {

@@ -1,13 +1,16 @@
 // Exact fractions of any size. Every amount, rate and remainder is one.
+part proofs/ratio
+
 import big { Integer, Nat }
 import decimal
 import system
-import ./divisors { gcd }
+import ./divisors { are_coprime, gcd, gcd_of }
 import ./fraction { Fraction, whole }
 
 // A Ratio is kept in lowest terms, so `==` compares values.
 pub type Ratio { pub readonly numerator: Integer, pub readonly denominator: Integer }
   claim @denominator.value() > 0
+  claim are_coprime(@numerator.value(), @denominator.value())
 
 pub Ratio is Equal
 
@@ -20,6 +23,22 @@ pub DivisionByZero is Shown {
 // The number that a Ratio stands for, for use in claims.
 pub spec fn Ratio.fraction(self) -> Fraction {
   Fraction { top: @numerator.value(), bottom: @denominator.value() }
+}
+
+// Two ratios are `==` exactly when they stand for the same number.
+pub proof fn Ratio.equals_by_value(self, other: Ratio) {
+  claim (self == other) == @fraction().is_worth(other.fraction())
+
+  if @fraction().is_worth(other.fraction()) {
+    divisors.one_lowest_form(
+      @fraction().top,
+      @fraction().bottom,
+      other.fraction().top,
+      other.fraction().bottom,
+    )
+    @numerator.equals_by_value(other.numerator)
+    @denominator.equals_by_value(other.denominator)
+  }
 }
 
 // Returns `numerator / denominator`, as in `Ratio(15, 100)` for 15%.
@@ -63,6 +82,7 @@ pub fn Ratio.compare(self, other: Ratio) -> Int {
 pub fn Ratio.neg(self) -> Ratio {
   claim result.fraction() == @fraction().negated()
 
+  proof divisors.coprime_factors(-@numerator.value(), -1, @denominator.value(), 1)
   Ratio { numerator: @numerator.neg(), denominator: @denominator }
 }
 
@@ -84,6 +104,13 @@ pub fn Ratio.add(self, other: Ratio) -> Ratio {
     other_rest.value(),
     sum.fraction(),
   )
+  proof sum_is_lowest(
+    @fraction(),
+    other.fraction(),
+    own_rest.value(),
+    other_rest.value(),
+    sum.fraction(),
+  )
   Ratio { numerator: sum.numerator, denominator: sum.denominator.mul(own_rest).mul(other_rest) }
 }
 
@@ -100,6 +127,7 @@ pub fn Ratio.mul(self, other: Ratio) -> Ratio {
   // Canceling crosswise leaves lowest terms too, and is far faster if only one number is long.
   left = reduce(@numerator, other.denominator)
   right = reduce(other.numerator, @denominator)
+  proof product_is_lowest(@fraction(), other.fraction(), left.fraction(), right.fraction())
   Ratio {
     numerator: left.numerator.mul(right.numerator),
     denominator: left.denominator.mul(right.denominator),
@@ -123,6 +151,7 @@ pub fn Ratio.inverse(self) -> Ratio {
   claim result.fraction() == @fraction().inverse()
 
   numerator = if @numerator.negative { @denominator.neg() } else { @denominator }
+  proof divisors.coprime_factors(@numerator.value().abs(), @sign(), numerator.value(), @sign())
   Ratio { numerator, denominator: @numerator.abs() }
 }
 
@@ -157,10 +186,18 @@ fn reduce(numerator: Integer, denominator: Integer) -> Ratio {
   proved require denominator.value() > 0
 
   claim result.fraction().is_worth(Fraction { top: numerator.value(), bottom: denominator.value() })
+  claim is_reduction(result.fraction(), numerator.value(), denominator.value())
 
   common = gcd(numerator, denominator)
   proof divisors.gcd_divides(numerator.value(), denominator.value())
-  Ratio { numerator: divide_out(numerator, common), denominator: divide_out(denominator, common) }
+  top = divide_out(numerator, common)
+  bottom = divide_out(denominator, common)
+  proof divisors.coprime_rests(numerator.value(), denominator.value(), top.value(), bottom.value())
+  Ratio { numerator: top, denominator: bottom }
+}
+
+spec fn is_reduction(reduced: Fraction, top: Int, bottom: Int) -> Bool {
+  reduced.top * gcd_of(top, bottom) == top and reduced.bottom * gcd_of(top, bottom) == bottom
 }
 
 fn divide_out(n: Integer, factor: Integer) -> Integer {

@@ -107,3 +107,69 @@ internal proof fn ignores_signs(a: Int, b: Int) {
 
   same_gcd(a, b, if a < 0 { -1 } else { 1 }, 0, 0, if b < 0 { -1 } else { 1 })
 }
+
+proof fn certify_coprime(a: Int, b: Int, a_weight: Int, b_weight: Int) {
+  require a_weight * a + b_weight * b == 1
+
+  claim are_coprime(a, b) and are_coprime(b, a)
+
+  certify(1, a, b, Pair { first: a, second: b }, Pair { first: a_weight, second: b_weight })
+  same_gcd(a, b, 0, 1, 1, 0)
+}
+
+// Two numbers share no factor once their gcd is divided out.
+internal proof fn coprime_rests(a: Int, b: Int, a_rest: Int, b_rest: Int) {
+  require b != 0, a_rest * gcd_of(a, b) == a, b_rest * gcd_of(a, b) == b
+
+  claim are_coprime(a_rest, b_rest) and are_coprime(b_rest, a_rest)
+
+  certify_coprime(a_rest, b_rest, bezout(a, b).first, bezout(a, b).second)
+}
+
+internal proof fn coprime_factors(a: Int, a_extra: Int, b: Int, b_extra: Int) {
+  require are_coprime(a * a_extra, b * b_extra)
+
+  claim are_coprime(a, b) and are_coprime(b, a)
+
+  weights = bezout(a * a_extra, b * b_extra)
+  certify_coprime(a, b, weights.first * a_extra, weights.second * b_extra)
+}
+
+internal proof fn coprime_product(a: Int, b: Int, c: Int) {
+  require are_coprime(a, b), are_coprime(a, c)
+
+  claim are_coprime(a, b * c) and are_coprime(b * c, a)
+
+  with_b = bezout(a, b)
+  with_c = bezout(a, c)
+  certify_coprime(
+    a,
+    b * c,
+    with_b.first + with_b.second * b * with_c.first,
+    with_b.second * with_c.second,
+  )
+}
+
+// The top of a/b + c/d shares no factor with b, if neither a nor d does.
+internal proof fn coprime_sum(a: Int, b: Int, c: Int, d: Int) {
+  require are_coprime(b, a), are_coprime(b, d)
+
+  claim are_coprime(a * d + c * b, b)
+
+  coprime_product(b, a, d)
+  same_gcd(a * d, b, 1, c, 0, 1)
+}
+
+// A number can be written in lowest terms in only one way.
+internal proof fn one_lowest_form(a: Int, b: Int, c: Int, d: Int) {
+  require b > 0, d > 0, are_coprime(a, b), are_coprime(c, d), a * d == c * b
+
+  claim a == c and b == d
+
+  mutual_multiples(
+    b,
+    d,
+    bezout(a, b).first * c + bezout(a, b).second * d,
+    bezout(c, d).first * a + bezout(c, d).second * b,
+  )
+}

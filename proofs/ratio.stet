@@ -1,0 +1,41 @@
+// Why the shortcuts in `add` and `mul` leave lowest terms.
+part of ratio
+
+proof fn sum_is_lowest(a: Fraction, b: Fraction, a_rest: Int, b_rest: Int, sum: Fraction) {
+  spec shared = gcd_of(a.bottom, b.bottom)
+  spec top = a.top * b_rest + b.top * a_rest
+
+  require are_coprime(a.top, a.bottom),
+    are_coprime(b.top, b.bottom),
+    are_coprime(sum.top, sum.bottom)
+  require b.bottom > 0, a.bottom == a_rest * shared, b.bottom == b_rest * shared
+  require is_reduction(sum, top, shared)
+
+  claim are_coprime(sum.top, sum.bottom * a_rest * b_rest)
+
+  divisors.coprime_rests(a.bottom, b.bottom, a_rest, b_rest)
+  divisors.coprime_factors(a.top, 1, a_rest, shared)
+  divisors.coprime_factors(b.top, 1, b_rest, shared)
+  divisors.coprime_sum(a.top, a_rest, b.top, b_rest)
+  divisors.coprime_sum(b.top, b_rest, a.top, a_rest)
+  divisors.coprime_factors(sum.top, gcd_of(top, shared), a_rest, 1)
+  divisors.coprime_factors(sum.top, gcd_of(top, shared), b_rest, 1)
+  divisors.coprime_product(sum.top, sum.bottom, a_rest)
+  divisors.coprime_product(sum.top, sum.bottom * a_rest, b_rest)
+}
+
+proof fn product_is_lowest(a: Fraction, b: Fraction, left: Fraction, right: Fraction) {
+  require are_coprime(a.top, a.bottom), are_coprime(b.top, b.bottom)
+  require are_coprime(left.top, left.bottom), is_reduction(left, a.top, b.bottom)
+  require are_coprime(right.top, right.bottom), is_reduction(right, b.top, a.bottom)
+
+  claim are_coprime(left.top * right.top, left.bottom * right.bottom)
+
+  left_canceled = gcd_of(a.top, b.bottom)
+  right_canceled = gcd_of(b.top, a.bottom)
+  divisors.coprime_factors(left.top, left_canceled, right.bottom, right_canceled)
+  divisors.coprime_factors(right.top, right_canceled, left.bottom, left_canceled)
+  divisors.coprime_product(left.top, left.bottom, right.bottom)
+  divisors.coprime_product(right.top, left.bottom, right.bottom)
+  divisors.coprime_product(left.bottom * right.bottom, left.top, right.top)
+}
