@@ -54,6 +54,7 @@ demo/main.stet is an expense report to start from. Build it with `stet build dem
 For amounts of any size:
 - Fractions are always in lowest terms. So `==` on ratios and amounts goes by value, and two declarations are one currency exactly when their codes and the values of both units agree.
 - Adding, subtracting or comparing two amounts fails exactly when their currencies differ. Adding to a total changes only that currency's figure.
+- Two totals are equal exactly when they hold the same of every currency, and then they list the same parts in the same order: by code, then the larger unit, then the larger coin.
 - Sums, differences and scaling are exact, for amounts and for totals.
 - The payable amount plus the remainder is the exact amount, all in one currency.
 - The payable amount is a whole number of smallest units, and of smallest coins for cash. It's rounded in the way that you named, and the remainder is less than one such unit or coin.
@@ -64,4 +65,4 @@ For amounts of any size:
 
 The proofs are about calls that return.
 
-Only tested: printing, and reading currencies, amounts and quotes from text; the order of a total's parts; the exchanges shown for a total; and `quotes()`. The tests also compare conversions with a separate model, and run 200,000 lines in 200 currencies.
+Only tested: printing, and reading currencies, amounts and quotes from text; the exchanges shown for a total; and `quotes()`. The tests also compare conversions with a separate model, and run 200,000 lines in 200 currencies.

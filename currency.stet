@@ -43,9 +43,23 @@ pub fn Currency.new(code: Str, unit: Str, cash_unit: Str? = none) -> Currency
 // The order in which currencies are listed: by code, then the larger unit first, and then the
 // larger coin. Every field has a say, so that two different currencies never tie.
 pub fn Currency.is_before(self, other: Currency) -> Bool {
+  claim result == @precedes(other)
+
+  proof @unit.equals_by_value(other.unit)
   if @code != other.code { return @code < other.code }
   by_unit = @unit.compare(other.unit)
   if by_unit != 0 { by_unit > 0 } else { @cash_unit.compare(other.cash_unit) > 0 }
+}
+
+// The same order, for use in claims.
+pub spec fn Currency.precedes(self, other: Currency) -> Bool {
+  opaque
+
+  @code < other.code
+    or (@code == other.code and other.unit.fraction().is_below(@unit.fraction()))
+    or (@code == other.code
+      and @unit == other.unit
+      and other.cash_unit.fraction().is_below(@cash_unit.fraction()))
 }
 
 // How an amount is paid: to or from an account, as by card, or in coins and notes.

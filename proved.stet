@@ -3,6 +3,7 @@ import ./amount { Amount }
 import ./currency { Currency }
 import ./fraction
 import ./quote { Quote }
+import ./total { Total }
 
 // `==` on amounts goes by what they're worth, however each was worked out.
 pub proof fn amounts_equal_by_value(a: Amount, b: Amount) {
@@ -20,6 +21,15 @@ pub proof fn currencies_equal_by_value(a: Currency, b: Currency) {
 
   a.unit.equals_by_value(b.unit)
   a.cash_unit.equals_by_value(b.cash_unit)
+}
+
+// The order of adding leaves no trace in a total's parts.
+pub proof fn equal_totals_list_alike(a: Total, b: Total) {
+  require a == b
+
+  claim a.parts() == b.parts()
+
+  total.one_listing(a, b, a.parts(), b.parts())
 }
 
 // Nobody makes money by changing it there and back.

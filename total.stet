@@ -1,4 +1,6 @@
 // A sum in several currencies at once, such as "12.50 EUR + 3.00 USD".
+part proofs/total
+
 import ./amount { Amount }
 import ./currency { Currency, Tender }
 import ./fraction { Fraction, whole }
@@ -20,6 +22,21 @@ pub Total is Shown {
 // The total's figure for one currency, for use in claims.
 pub spec fn Total.held(self, currency: Currency) -> Fraction {
   if @figures.get(currency) is some(figure) { figure.fraction() } else { whole(0) }
+}
+
+// Two totals are `==` exactly when they hold the same of every currency.
+pub proof fn Total.equals_by_value(self, other: Total) {
+  claim (self == other)
+    == every currency: Currency { @held(currency).is_worth(other.held(currency)) }
+
+  prove every currency: Currency {
+    @held(currency).is_worth(other.held(currency))
+      == (@figures.get(currency) == other.figures.get(currency))
+  } by {
+    if @figures.get(currency) is some(a) and other.figures.get(currency) is some(b) {
+      a.equals_by_value(b)
+    }
+  }
 }
 
 // Returns a total with nothing in it.
@@ -83,12 +100,47 @@ pub fn Total.parts(self) -> List<Amount> {
     every j in 0..i { result[i].currency != result[j].currency }
   }
 
-  var parts = @figures.map((currency, value) => Amount { value, currency })
-  parts.sort_with((a, b) => a.currency.is_before(b.currency))
+  claim result.strictly_sorted((a, b) => a.currency.precedes(b.currency))
+
+  var by_code = @figures.map((currency, value) => Amount { value, currency })
+  by_code.sort_by(part => part.currency.code[..])
+  parts = break_ties(by_code)
+  proof no_ties(parts)
   parts
 }
 
-pub fn Total.is_zero(self) -> Bool { @figures.is_empty() }
+// An insertion sort, which only has to move the parts that share a code. One `sort_with` would do
+// both jobs, but its order can't be proved for a comparison that allocates, as `is_before` does.
+fn break_ties(take by_code: List<Amount>) -> List<Amount> {
+  claim is_permutation(result, old by_code)
+  claim result.sorted((a, b) => a.currency.precedes(b.currency))
+
+  var parts = List<Amount>()
+  for done, part in take by_code {
+    invariant is_permutation(parts, (old by_code)[..done])
+    invariant parts.sorted((a, b) => a.currency.precedes(b.currency))
+
+    var at = parts.size
+    while at > 0 and part.currency.is_before(parts[at - 1].currency) {
+      invariant 0 <= at <= parts.size
+      invariant every later in at..parts.size { part.currency.precedes(parts[later].currency) }
+
+      at -= 1
+    }
+
+    proof fits_at(parts, at, part.currency)
+    parts.insert(at, part)
+  }
+
+  parts
+}
+
+pub fn Total.is_zero(self) -> Bool {
+  claim result == every currency: Currency { @held(currency).top == 0 }
+
+  prove every currency, _ in @figures { @held(currency).top != 0 }
+  @figures.is_empty()
+}
 
 pub fn Total.add(edit self, amount: Amount) {
   claim @held(amount.currency).is_worth((old self).held(amount.currency).plus(amount.fraction()))

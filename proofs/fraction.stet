@@ -20,6 +20,12 @@ internal proof fn worth_chain(a: Fraction, b: Fraction, c: Fraction) {
   claim a.is_worth(c)
 }
 
+internal proof fn below_chain(a: Fraction, b: Fraction, c: Fraction) {
+  require a.bottom > 0, b.bottom > 0, c.bottom > 0
+
+  claim if a.is_below(b) and b.is_below(c) { a.is_below(c) }
+}
+
 internal proof fn equal_sums(a: Fraction, b: Fraction, other_a: Fraction, other_b: Fraction) {
   require a.is_worth(other_a), b.is_worth(other_b)
 

@@ -1,0 +1,85 @@
+// Why a total's parts have just one order.
+part of total
+
+proof fn fits_at(parts: [Amount], at: Int, new: Currency) {
+  require 0 <= at <= parts.size, parts.sorted((a, b) => a.currency.precedes(b.currency))
+  require at == 0 or not new.precedes(parts[at - 1].currency)
+  require every i in at..parts.size { new.precedes(parts[i].currency) }
+
+  claim every i in 0..at { not new.precedes(parts[i].currency) } by {
+    order_is_strict(new, parts[at - 1].currency, parts[i].currency)
+  }
+
+  claim every i in at..parts.size { not parts[i].currency.precedes(new) } by {
+    order_is_strict(new, parts[i].currency, new)
+  }
+}
+
+proof fn no_ties(parts: [Amount]) {
+  require every i in 0..parts.size {
+    every j in 0..i { parts[i].currency != parts[j].currency }
+  }
+
+  claim if parts.sorted((a, b) => a.currency.precedes(b.currency)) {
+    parts.strictly_sorted((a, b) => a.currency.precedes(b.currency))
+  }
+
+  prove every i in 0..parts.size {
+    every j in 0..i {
+      parts[i].currency.precedes(parts[j].currency) or parts[j].currency.precedes(parts[i].currency)
+    }
+  } by {
+    order_is_strict(parts[i].currency, parts[j].currency, parts[j].currency)
+  }
+}
+
+// The order of currencies has no ties and no cycles.
+spec fn is_strict_order(a: Currency, b: Currency, c: Currency) -> Bool {
+  not (a.precedes(b) and b.precedes(a))
+    and (a == b or a.precedes(b) or b.precedes(a))
+    and (not a.precedes(c) or a.precedes(b) or b.precedes(c))
+}
+
+proof fn order_is_strict(a: Currency, b: Currency, c: Currency) {
+  claim is_strict_order(a, b, c)
+
+  a.unit.equals_by_value(b.unit)
+  a.cash_unit.equals_by_value(b.cash_unit)
+  fraction.below_chain(c.unit.fraction(), a.unit.fraction(), b.unit.fraction())
+  fraction.below_chain(c.cash_unit.fraction(), a.cash_unit.fraction(), b.cash_unit.fraction())
+}
+
+internal proof fn one_listing(a: Total, b: Total, a_parts: [Amount], b_parts: [Amount]) {
+  require a == b, a.has_parts(a_parts), b.has_parts(b_parts)
+  require a_parts.strictly_sorted((x, y) => x.currency.precedes(y.currency))
+  require b_parts.strictly_sorted((x, y) => x.currency.precedes(y.currency))
+
+  claim a_parts == b_parts
+
+  prove every currency: Currency { a.held(currency) == b.held(currency) }
+  prove every part in a_parts { b_parts.has(part) } by { is_listed(b, b_parts, part) }
+  prove every part in b_parts { a_parts.has(part) } by { is_listed(a, a_parts, part) }
+
+  same_members_sorted(a_parts, b_parts, (x, y) => x.currency.precedes(y.currency))
+}
+
+internal spec fn Total.has_parts(self, parts: [Amount]) -> Bool {
+  (every part in parts {
+    part.fraction() == @held(part.currency) and part.fraction().top != 0
+  })
+    and every currency: Currency {
+      @held(currency).top == 0 or parts.any(part => part.currency == currency)
+    }
+}
+
+proof fn is_listed(total: Total, parts: [Amount], part: Amount) {
+  require total.has_parts(parts),
+    part.fraction() == total.held(part.currency),
+    part.fraction().top != 0
+
+  claim parts.has(part)
+
+  if parts.first_where(other => other.currency == part.currency) is some(found) {
+    found.value.equals_by_value(part.value)
+  }
+}
