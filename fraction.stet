@@ -2,6 +2,8 @@
 // this is compiled.
 part proofs/fraction
 
+import big
+
 // A fraction that needn't be in lowest terms. Its numbers have no limit.
 pub spec data Fraction { top: Int, bottom: Int }
 
@@ -46,5 +48,36 @@ pub spec fn Fraction.inverse(self) -> Fraction {
     Fraction { top: -@bottom, bottom: -@top }
   } else {
     Fraction { top: @bottom, bottom: @top }
+  }
+}
+
+// The number that text such as "-12.50" or "+1/3" stands for, or none if it isn't one.
+pub spec fn written_value(text: [u8]) -> Fraction? {
+  claim if result is some(value) { value.bottom > 0 }
+
+  if text.first() == '-' { return (try unsigned_value(text[1..])).negated() }
+  unsigned_value(if text.first() == '+' { text[1..] } else { text })
+}
+
+pub spec fn unsigned_value(text: [u8]) -> Fraction? {
+  claim if result is some(value) { value.bottom > 0 }
+
+  if text.find('/') is some(slash) {
+    bottom = try digits_value(text[slash + 1..])
+    if bottom <= 0 { return none }
+    Fraction { top: try digits_value(text[..slash]), bottom }
+  } else if text.find('.') is some(point) {
+    places = text[point + 1..]
+    Fraction { top: try digits_value(text[..point] + places), bottom: big.power(10, places.size) }
+  } else {
+    whole(try digits_value(text))
+  }
+}
+
+spec fn digits_value(text: [u8]) -> Int? {
+  if text.size > 0 and every c in text { '0' <= c <= '9' } {
+    value_of_digits(text, 10)
+  } else {
+    none
   }
 }

@@ -2,10 +2,9 @@
 part proofs/ratio
 
 import big { Integer, Nat }
-import decimal
 import system
 import ./divisors { are_coprime, gcd, gcd_of }
-import ./fraction { Fraction, whole }
+import ./fraction { Fraction, unsigned_value, whole, written_value }
 
 // A Ratio is kept in lowest terms, so `==` compares values.
 pub type Ratio { pub readonly numerator: Integer, pub readonly denominator: Integer }
@@ -220,7 +219,15 @@ pub NotANumber is Shown {
 // Reads a decimal such as "-12.50", or a fraction of whole numbers such as "-1/3", without
 // rounding.
 pub fn Ratio.parse(text: Str) -> Ratio fails NotANumber {
+  claim succeeds == (written_value(text) is not none)
+  claim if succeeds { result.is_written(text) }
+
   Ratio.read(text) else fail NotANumber { text }
+}
+
+// Whether the text is a way to write this number.
+pub spec fn Ratio.is_written(self, text: [u8]) -> Bool {
+  written_value(text) is some(value) and @fraction().is_worth(value)
 }
 
 pub Ratio is Shown, FromText {
@@ -229,23 +236,30 @@ pub Ratio is Shown, FromText {
   // A comma is refused, since "1,250" has two meanings. So is an exponent, since "1e999999999"
   // would fill the memory.
   fn read(text: Str) -> Ratio? {
-    (top, bottom) = text.cut('/')
-    if bottom is some(digits) { read_fraction(top, digits) } else { read_decimal(text) }
+    if text.strip_prefix("-") is some(rest) { return (try read_unsigned(rest)).neg() }
+    read_unsigned(text.strip_prefix("+") else text)
   }
 }
 
-fn read_fraction(top: Str, bottom: Str) -> Ratio? {
-  numerator = try Integer.parse_decimal(top, system.no_limit)
-  denominator = try Nat.parse_decimal(bottom, system.no_limit)
-  if denominator.is_zero() { none } else { reduce(numerator, denominator.to_integer()) }
+fn read_unsigned(text: Str) -> Ratio? {
+  claim (result is not none) == (unsigned_value(text) is not none)
+  claim if result is some(number) and unsigned_value(text) is some(value) {
+    number.fraction().is_worth(value)
+  }
+
+  if text.cut('/') is (top, some(bottom)) {
+    numerator = try read_digits(top)
+    denominator = try read_digits(bottom)
+    return if denominator.is_zero() { none } else { reduce(numerator, denominator) }
+  }
+
+  (before, after) = text.cut('.')
+  places = after else ""
+  reduce(try read_digits(before + places), Integer.from_int(10).pow(places.size))
 }
 
-fn read_decimal(text: Str) -> Ratio? {
-  if text.has('e') or text.has('E') { return none }
-  written = try decimal.split(text)
-  digits = try Nat.parse_decimal(written.digits(), system.no_limit)
-  numerator = Integer.from_sign_and_magnitude(written.is_negative, digits)
-  reduce(numerator, Integer.from_int(10).pow(written.fraction.size))
+fn read_digits(text: Str) -> Integer? {
+  (try Nat.parse_decimal(text, system.no_limit)).to_integer()
 }
 
 // Writes the number exactly: as a decimal with at least `min_places` places if it has one that

@@ -1,3 +1,5 @@
+import decimal
+
 test "a ratio is kept in lowest terms, with its sign on top" {
   expect Ratio(6, -4) == Ratio(-3, 2)
   expect Ratio(6, -4).numerator.to_int() == -3 and Ratio(6, -4).denominator.to_int() == 2
@@ -63,6 +65,25 @@ test "anything else is refused" {
     "١",
   )
   expect Ratio.parse(text) fails NotANumber { .. }
+}
+
+test "of all short texts, it accepts those that std reads as a decimal, and reads them alike" {
+  var texts: List<Text> = [""]
+  for _ in 0..5 {
+    texts = texts.flat_map(start => ["+", "-", ".", "0", "7", " "].map(next => start + next))
+    for text in texts {
+      written = decimal.split(text) else {
+        expect Ratio.read(text) is none
+        continue
+      }
+
+      digits = written.digits().to_int() else panic("that's small")
+      expect Ratio.read(text) == Ratio(
+        if written.is_negative { -digits } else { digits },
+        Int(10).pow(written.fraction.size),
+      )
+    }
+  }
 }
 
 test "a ratio prints as a decimal if it has one, and otherwise as a fraction" {
