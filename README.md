@@ -53,7 +53,7 @@ demo/main.stet is an expense report to start from. Build it with `stet build dem
 
 For amounts of any size:
 - Fractions are always in lowest terms. So `==` on ratios and amounts goes by value, and two declarations are one currency exactly when their codes and the values of both units agree.
-- `Ratio.parse` accepts exactly the decimals and fractions, and gives the number that was written.
+- `parse` accepts exactly the decimals and fractions, and gives the number that was written. A declared currency has the code and units that you gave, an amount has its currency, and a quote has its pair and its two rates. Each is refused only if it isn't valid.
 - Adding, subtracting or comparing two amounts fails exactly when their currencies differ. Adding to a total changes only that currency's figure.
 - Two totals are equal exactly when they hold the same of every currency, and then they list the same parts in the same order: by code, then the larger unit, then the larger coin.
 - Sums, differences and scaling are exact, for amounts and for totals.
@@ -66,4 +66,4 @@ For amounts of any size:
 
 The proofs are about calls that return.
 
-Only tested: printing, and reading currencies, amounts and quotes from text; the exchanges shown for a total; and `quotes()`. The tests also compare conversions with a separate model, and run 200,000 lines in 200 currencies.
+Only tested: printing; the exchanges shown for a total; and `quotes()`. The tests also compare conversions with a separate model, and run 200,000 lines in 200 currencies.

@@ -1,6 +1,6 @@
 // An exact amount of one currency.
 import ./currency { Currency, Tender }
-import ./fraction { Fraction, whole }
+import ./fraction { Fraction, whole, written_value }
 import ./ratio { NotANumber, Ratio }
 import ./rounded { Rounded }
 
@@ -43,6 +43,11 @@ pub UnitsError is Shown {
 
 // Reads a number as `Ratio.parse` does, as in `Amount.parse("19.99", usd)`. It never rounds.
 pub fn Amount.parse(text: Str, currency: Currency) -> Amount fails NotANumber {
+  claim succeeds == (written_value(text) is not none)
+  claim if succeeds {
+    result.currency == currency and result.value.is_written(text)
+  }
+
   Amount { value: Ratio.parse(text), currency }
 }
 
@@ -57,11 +62,16 @@ pub fn Amount.from_units(count: Int, currency: Currency) -> Amount {
 // Returns the number of smallest units, for a database or a payment service. It never rounds.
 pub fn Amount.to_units(self) -> Int fails UnitsError {
   claim (fails UnitsError.not_whole) == not @fraction().is_multiple_of(@currency.unit.fraction())
+  claim if fails UnitsError.too_large {
+    not (Int.min_value() <= @fraction().steps(@currency.unit.fraction()) <= Int.max_value())
+  }
+
   claim if succeeds {
     @fraction().is_worth(@currency.unit.fraction().times(whole(result)))
   }
 
   count = @value.exact_steps(@currency.unit) else fail UnitsError.not_whole
+  proof fraction.counts_steps(@fraction(), @currency.unit.fraction(), count.value())
   count.to_int() else fail UnitsError.too_large
 }
 

@@ -1,4 +1,5 @@
 // A currency, as the program's author declares it. None are built in.
+import ./fraction { written_value }
 import ./ratio { NotANumber, Ratio }
 
 // Two currencies are the same only if their codes and both of their units are.
@@ -32,8 +33,22 @@ pub InvalidCurrency is Shown {
 // the smallest unit is also the smallest coin.
 pub fn Currency.new(code: Str, unit: Str, cash_unit: Str? = none) -> Currency
     fails InvalidCurrency | NotANumber {
+  claim succeeds
+    == (not code.is_blank()
+      and written_value(unit) is some(unit_value)
+      and written_value(cash_unit else unit) is some(cash_value)
+      and unit_value.top > 0
+      and cash_value.top > 0
+      and cash_value.is_multiple_of(unit_value))
+  claim if succeeds {
+    result.code == code
+      and result.unit.is_written(unit)
+      and result.cash_unit.is_written(cash_unit else unit)
+  }
+
   smallest = Ratio.parse(unit)
   coin = Ratio.parse(cash_unit else unit)
+  proof ratio.compare_as_written(coin, cash_unit else unit, smallest, unit)
   if code.is_blank() { fail InvalidCurrency.blank_code }
   if smallest.sign() <= 0 or coin.sign() <= 0 { fail InvalidCurrency.unit_not_positive }
   if coin.exact_steps(smallest) is none { fail InvalidCurrency.cash_unit_not_a_multiple }

@@ -1,6 +1,7 @@
 // A dealer's two rates for a pair of currencies, and the choice between them.
 import ./amount { Amount }
 import ./currency { Currency }
+import ./fraction { written_value }
 import ./ratio { NotANumber, Ratio }
 
 // Both rates are the price of one `base` in `counter`, from the dealer's side of the desk.
@@ -52,7 +53,19 @@ pub fn Quote.new(base: Currency, counter: Currency, buy: Ratio, sell: Ratio) -> 
 // Reads the rates as `Ratio.parse` does, as in `Quote.parse(eur, usd, buy: "1.08", sell: "1.10")`.
 pub fn Quote.parse(base: Currency, counter: Currency, buy: Str, sell: Str) -> Quote
     fails InvalidQuote | NotANumber {
-  Quote(base, counter, Ratio.parse(buy), Ratio.parse(sell))
+  claim succeeds
+    == (base != counter
+      and written_value(buy) is some(low)
+      and written_value(sell) is some(high)
+      and low.top > 0
+      and not high.is_below(low))
+  claim if succeeds { result.base == base and result.counter == counter }
+  claim if succeeds { result.buy.is_written(buy) and result.sell.is_written(sell) }
+
+  buy_rate = Ratio.parse(buy)
+  sell_rate = Ratio.parse(sell)
+  proof ratio.compare_as_written(sell_rate, sell, buy_rate, buy)
+  Quote(base, counter, buy_rate, sell_rate)
 }
 
 // Whether the dealer bought the base currency or sold it.

@@ -32,6 +32,25 @@ internal proof fn equal_sums(a: Fraction, b: Fraction, other_a: Fraction, other_
   claim a.plus(b).is_worth(other_a.plus(other_b))
 }
 
+internal proof fn same_multiple(
+  total: Fraction,
+  step: Fraction,
+  other_total: Fraction,
+  other_step: Fraction,
+) {
+  require total.is_worth(other_total), step.is_worth(other_step)
+
+  claim if total.is_multiple_of(step) { other_total.is_multiple_of(other_step) }
+
+  if total.is_multiple_of(step) {
+    count = total.steps(step)
+    prove total.top * step.bottom == count * total.bottom * step.top
+    worth_chain(other_total, total, step.times(whole(count)))
+    product_step(other_total, step, other_step, whole(count))
+    counts_steps(other_total, other_step, count)
+  }
+}
+
 // A multiple of a multiple is a multiple.
 internal proof fn multiple_chain(total: Fraction, coin: Fraction, unit: Fraction) {
   require total.bottom > 0, coin.bottom > 0, unit.bottom > 0

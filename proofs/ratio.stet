@@ -1,6 +1,7 @@
-// Why the shortcuts in `add` and `mul` leave lowest terms.
+// Facts about ratios that the package's proofs use.
 part of ratio
 
+// The shortcut in `add` leaves lowest terms.
 proof fn sum_is_lowest(a: Fraction, b: Fraction, a_rest: Int, b_rest: Int, sum: Fraction) {
   spec shared = gcd_of(a.bottom, b.bottom)
   spec top = a.top * b_rest + b.top * a_rest
@@ -24,6 +25,7 @@ proof fn sum_is_lowest(a: Fraction, b: Fraction, a_rest: Int, b_rest: Int, sum: 
   divisors.coprime_product(sum.top, sum.bottom * a_rest, b_rest)
 }
 
+// So does the one in `mul`.
 proof fn product_is_lowest(a: Fraction, b: Fraction, left: Fraction, right: Fraction) {
   require are_coprime(a.top, a.bottom), are_coprime(b.top, b.bottom)
   require are_coprime(left.top, left.bottom), is_reduction(left, a.top, b.bottom)
@@ -38,4 +40,21 @@ proof fn product_is_lowest(a: Fraction, b: Fraction, left: Fraction, right: Frac
   divisors.coprime_product(left.top, left.bottom, right.bottom)
   divisors.coprime_product(right.top, left.bottom, right.bottom)
   divisors.coprime_product(left.bottom * right.bottom, left.top, right.top)
+}
+
+// Reducing two numbers that were read changes neither their signs nor how they compare.
+internal proof fn compare_as_written(a: Ratio, a_text: [u8], b: Ratio, b_text: [u8]) {
+  require a.is_written(a_text), b.is_written(b_text)
+
+  spec a_value = written_value(a_text) else whole(0)
+  spec b_value = written_value(b_text) else whole(0)
+
+  claim (a.fraction().top > 0) == (a_value.top > 0) and (b.fraction().top > 0) == (b_value.top > 0)
+  claim a.fraction().is_below(b.fraction()) == a_value.is_below(b_value)
+  claim a.fraction().is_multiple_of(b.fraction()) == a_value.is_multiple_of(b_value)
+
+  fraction.same_order(a.fraction(), a_value, b.fraction())
+  fraction.same_order(b.fraction().negated(), b_value.negated(), a_value.negated())
+  fraction.same_multiple(a.fraction(), b.fraction(), a_value, b_value)
+  fraction.same_multiple(a_value, b_value, a.fraction(), b.fraction())
 }
