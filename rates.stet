@@ -1,4 +1,6 @@
 // A board of quotes, and conversion through them.
+part proofs/rates
+
 import ./amount { Amount }
 import ./currency { Currency, Tender }
 import ./fraction { Fraction, whole }
@@ -109,11 +111,20 @@ pub fn Rates.convert_total(
     result.exact.fraction().is_worth(@worth_of_all(total.parts(), to, via))
   }
 
+  claim if succeeds {
+    @proceeds(result.exchanges, total.parts(), to, via) is some(proceeds)
+      and result.exact.fraction().is_worth(proceeds)
+  }
+
   parts = total.parts()
   var sum = Ratio.from_int(0), exchanges = List<Exchange>()
   for at, part in parts {
     // The sum so far is exactly what the parts so far are worth.
     invariant sum.fraction().is_worth(@worth_of_all(parts[..at], to, via))
+
+    // It's also what the exchanges so far bring in.
+    invariant @proceeds(exchanges, parts[..at], to, via) is some(proceeds)
+      and sum.fraction().is_worth(proceeds)
 
     route = @route(part, to, via)
     converted = outcome(part, route)
@@ -126,6 +137,7 @@ pub fn Rates.convert_total(
       @worth_of_all(parts[..at], to, via),
       @worth(part, to, via),
     )
+    proof one_more_route(self, exchanges, route, parts[..at + 1], to, via, before, sum.fraction())
     exchanges.append(route)
   }
 
@@ -194,6 +206,26 @@ pub spec fn Rates.leads(self, exchanges: [Exchange], start: Amount, end: Amount)
     }
 }
 
+// What's held in `to` after replaying the exchanges on these parts. It's none unless they take each
+// part in turn to `to`, by the named way and this board's quotes, with no exchange left over.
+pub spec fn Rates.proceeds(
+  self,
+  exchanges: [Exchange],
+  parts: [Amount],
+  to: Currency,
+  via: Currency?,
+) -> Fraction? {
+  part = parts.last() else return if exchanges.is_empty() { whole(0) } else { none }
+  start = exchanges.size - way_length(part.currency, to, via)
+  if start < 0 { return none }
+
+  route = exchanges[start..]
+  end = if route.last() is some(last) { last.received } else { part }
+  if end.currency != to or not @leads(route, part, end) { return none }
+  if not takes_named_way(route, part.currency, to, via) { return none }
+  (try @proceeds(exchanges[..start], parts[..parts.size - 1], to, via)).plus(end.fraction())
+}
+
 // Whether there's a quote for each change of currency on the way.
 pub spec fn Rates.can_convert(self, from: Currency, to: Currency, via: Currency?) -> Bool {
   middle = via else to
@@ -209,9 +241,14 @@ pub spec fn takes_named_way(
   to: Currency,
   via: Currency?,
 ) -> Bool {
-  if from == to { return exchanges.is_empty() }
-  if via is none or via == from or via == to { return exchanges.size == 1 }
-  exchanges.size == 2 and via == exchanges[0].received.currency
+  exchanges.size == way_length(from, to, via)
+    and (exchanges.size < 2 or via == exchanges[0].received.currency)
+}
+
+// How many exchanges a conversion takes.
+pub spec fn way_length(from: Currency, to: Currency, via: Currency?) -> Int {
+  if from == to { return 0 }
+  if via is none or via == from or via == to { 1 } else { 2 }
 }
 
 // What one of `from` fetches in `to` by their own quote, or zero if they have none.

@@ -53,9 +53,33 @@ internal fn Rounded.of(
 
 // Returns each quote that was used, once, in the order of first use.
 pub fn Rounded.quotes(self) -> List<Quote> {
+  claim result == first_uses(@exchanges)
+
+  // No quote is hidden, none is shown that wasn't used, and none is shown twice.
+  claim every exchange in @exchanges { result.has(exchange.quote) }
+  claim every quote in result { @exchanges.any(exchange => exchange.quote == quote) }
+  claim every i in 0..result.size {
+    every j in 0..i { result[i] != result[j] }
+  }
+
   var quotes = Set<Quote>()
-  for exchange in @exchanges { quotes.add(exchange.quote) }
+  for at, exchange in @exchanges {
+    invariant quotes.keys() == first_uses(@exchanges[..at])
+
+    quotes.add(exchange.quote)
+  }
+
   quotes.keys()
+}
+
+// The exchanges' quotes, without any that came earlier.
+pub spec fn first_uses(exchanges: [Exchange]) -> [Quote] {
+  claim every exchange in exchanges { result.has(exchange.quote) }
+  claim every quote in result { exchanges.any(exchange => exchange.quote == quote) }
+
+  last = exchanges.last() else return []
+  earlier = first_uses(exchanges[..exchanges.size - 1])
+  if earlier.has(last.quote) { earlier } else { earlier + [last.quote] }
 }
 
 // Whether the payable amount is the one that these choices call for.

@@ -194,7 +194,9 @@ pub fn Total.scale(self, factor: Ratio) -> Total {
 pub fn Total.round(self, rounding: Round, tender: Tender = :account) -> List<Rounded> {
   claim result.size == @parts().size
   claim every at, part in @parts() {
-    result[at].exact == part and result[at].is_rounded(rounding, tender)
+    result[at].exact == part
+      and result[at].is_rounded(rounding, tender)
+      and result[at].exchanges.is_empty()
   }
 
   var rounded = List<Rounded>()
