@@ -2,7 +2,7 @@
 
 ## Open questions
 - **Whose "buying" and "selling"?** The spec doesn't say. They are the dealer's, as on a bank's board: the dealer buys the base currency at the lower rate and sells it at the higher one.
-- **Which side does a negative amount use?** The same as a positive one in that direction, so a refund cancels its charge exactly. A debt that has to be covered by buying the currency would use the other side, and this package doesn't guess that.
+- **Which side does a negative amount use?** The same as a positive one in that direction, so a refund cancels its charge exactly. A debt that has to be covered by buying the currency would use the other side, and this package doesn't guess that. The price is that **rule 7 fails for a debt**: at buy 1.08 and sell 1.10, -110 EUR taken to dollars and back is -108 EUR. If negative amounts are debts and not refunds, they should use the other side.
 - **Is the middle currency rounded?** No, since the spec asks for exact intermediate values. A caller whose bank really pays out the middle currency converts twice.
 
 ## Rules that must always hold
@@ -12,7 +12,7 @@
 4. Nothing is rounded or lost until I ask: sums, totals, ratios and middle currencies are exact at any size.
 5. A conversion uses the side of the quote that matches its direction, and is refused if no quote applies.
 6. The quotes that a result shows are the ones that produced it.
-7. Nobody makes money by changing it there and back through a quote, rounding aside.
+7. Nobody makes money by changing it there and back through a quote, or through the same middle currency both ways, rounding aside.
 8. Equal totals list the same parts in the same order, however they were added up.
 9. `==` goes by value, however a number was written or worked out.
 

@@ -18,6 +18,15 @@ pub spec fn Fraction.is_below(self, other: Fraction) -> Bool {
   @top * other.bottom < other.top * @bottom
 }
 
+// Whether this is zero, `limit` or between them. `limit` may be negative.
+pub spec fn Fraction.is_between_zero_and(self, limit: Fraction) -> Bool {
+  if limit.top >= 0 {
+    @top >= 0 and not limit.is_below(self)
+  } else {
+    @top <= 0 and not @is_below(limit)
+  }
+}
+
 // Whether this is a whole number of `step`, which should be positive.
 pub spec fn Fraction.is_multiple_of(self, step: Fraction) -> Bool {
   divisor = @bottom * step.top

@@ -1,8 +1,10 @@
 // Laws about several calls. This file is only here for its proofs, and users can't import it.
 import ./amount { Amount }
-import ./currency { Currency }
+import ./currency { Currency, Tender }
 import ./fraction
 import ./quote { Quote }
+import ./rates { NoQuote, Rates, round_trip_rates }
+import ./rounded { Rounded }
 import ./total { Total }
 
 // `==` on amounts goes by what they're worth, however each was worked out.
@@ -56,4 +58,85 @@ pub fn there_and_back(quote: Quote, start: Amount) -> Amount? {
   proof fraction.no_gain(start.fraction(), first, second, back.received.fraction())
 
   back.received
+}
+
+// Nor by converting it there and back the same way, directly or through a middle currency. What
+// comes back is between zero and the start. So a negative amount shrinks too (see NOTES.md).
+pub fn convert_there_and_back(
+  rates: Rates,
+  start: Amount,
+  to: Currency,
+  rounding: Round,
+  tender: Tender,
+  via: Currency?,
+) -> Amount fails NoQuote {
+  claim succeeds == rates.can_convert(start.currency, to, via)
+  claim if succeeds { result.currency == start.currency }
+  claim if succeeds { result.fraction().is_between_zero_and(start.fraction()) }
+
+  there = rates.convert(start, to, rounding, tender, via).exact
+  back = rates.convert(there, start.currency, rounding, tender, via).exact
+
+  spec out = rates.way_rate(start.currency, to, via)
+  spec home = rates.way_rate(to, start.currency, via)
+  proof round_trip_rates(rates, start, there, via)
+  proof fraction.product_step(back.fraction(), there.fraction(), start.fraction().times(out), home)
+  proof fraction.shrinks(start.fraction(), out, home, back.fraction())
+
+  back
+}
+
+// If both payments are rounded down, the money that's really paid can't grow either.
+pub fn pay_there_and_back(
+  rates: Rates,
+  start: Amount,
+  to: Currency,
+  tender: Tender,
+  via: Currency?,
+) -> Amount fails NoQuote {
+  claim succeeds == rates.can_convert(start.currency, to, via)
+  claim if succeeds { result.currency == start.currency }
+  claim if succeeds and start.fraction().top >= 0 {
+    not start.fraction().is_below(result.fraction())
+  }
+
+  there = rates.convert(start, to, :floor, tender, via)
+  back = rates.convert(there.payable, start.currency, :floor, tender, via)
+
+  spec out = rates.way_rate(start.currency, to, via)
+  spec home = rates.way_rate(to, start.currency, via)
+  proof round_trip_rates(rates, start, there.payable, via)
+  proof floor_pays_no_more(there, tender)
+  proof floor_pays_no_more(back, tender)
+  proof fraction.same_order(
+    there.exact.fraction(),
+    start.fraction().times(out),
+    there.payable.fraction(),
+  )
+  proof fraction.same_order(
+    back.exact.fraction(),
+    there.payable.fraction().times(home),
+    back.payable.fraction(),
+  )
+  proof fraction.no_gain_with_losses(
+    start.fraction(),
+    out,
+    there.payable.fraction(),
+    home,
+    back.payable.fraction(),
+  )
+
+  back.payable
+}
+
+proof fn floor_pays_no_more(rounded: Rounded, tender: Tender) {
+  require rounded.is_rounded(:floor, tender)
+
+  claim not rounded.exact.fraction().is_below(rounded.payable.fraction())
+
+  fraction.fewer_steps(
+    rounded.exact.fraction(),
+    rounded.payable.fraction(),
+    rounded.exact.currency.step(tender).fraction(),
+  )
 }

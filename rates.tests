@@ -94,6 +94,20 @@ test "a middle currency that's one of the two ends changes nothing" {
   expect board().convert(amount("7 USD"), usd, :down, via: eur).payable == amount("7 USD")
 }
 
+test "a trip there and back costs each spread, and shrinks a negative amount alike" {
+  (to, kept) = each((eur, Ratio(108, 110)), (jpy, Ratio(108 * 160, 110 * 164)))
+  start = amount(each("100 USD", "0 USD", "-100 USD"))
+  there = board().convert(start, to, :up, via: eur)
+  expect board().convert(there.exact, usd, :up, via: eur).exact == start.scale(kept)
+}
+
+test "rounding up each payment can gain on a trip there and back, and the remainders show it" {
+  there = board().convert(amount("1 JPY"), eur, :up)
+  back = board().convert(there.payable, jpy, :up)
+  expect back.payable == amount("2 JPY")
+  expect there.remainder == amount("-4/1025 EUR") and back.remainder == amount("-0.4 JPY")
+}
+
 test "a mixed total becomes one figure, with the quotes of all its parts" {
   total = Total.of([amount("5 USD"), amount("10 EUR"), amount("1640 JPY"), amount("-10 CHF")])
   dollars = board().convert_total(total, usd, :half_even, via: eur)

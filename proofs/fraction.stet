@@ -126,6 +126,54 @@ internal proof fn no_gain(start: Fraction, first: Fraction, second: Fraction, en
   prove if start.top >= 0 { not start.is_below(start.times(first).times(second)) }
 }
 
+internal proof fn shrinks(start: Fraction, first: Fraction, second: Fraction, end: Fraction) {
+  require start.bottom > 0, end.is_worth(start.times(first).times(second))
+  require first.top > 0, second.top > 0, first.top * second.top <= first.bottom * second.bottom
+
+  claim end.is_between_zero_and(start)
+
+  no_gain(start, first, second, end)
+  no_gain(start.negated(), first, second, end.negated())
+}
+
+// Nor can they if something is dropped after each.
+internal proof fn no_gain_with_losses(
+  start: Fraction,
+  first: Fraction,
+  middle: Fraction,
+  second: Fraction,
+  end: Fraction,
+) {
+  require start.bottom > 0, first.bottom > 0, middle.bottom > 0, second.bottom > 0, end.bottom > 0
+  require not start.times(first).is_below(middle), not middle.times(second).is_below(end)
+  require second.top > 0, first.top * second.top <= first.bottom * second.bottom
+
+  claim if start.top >= 0 { not start.is_below(end) }
+
+  lossless = start.times(first).times(second)
+  prove not lossless.is_below(middle.times(second))
+  at_most_chain(end, middle.times(second), lossless)
+  no_gain(start, first, second, lossless)
+  at_most_chain(end, lossless, start)
+}
+
+proof fn at_most_chain(a: Fraction, b: Fraction, c: Fraction) {
+  require a.bottom > 0, b.bottom > 0, c.bottom > 0
+
+  claim if not b.is_below(a) and not c.is_below(b) { not c.is_below(a) }
+}
+
+internal proof fn fewer_steps(exact: Fraction, paid: Fraction, step: Fraction) {
+  require exact.bottom > 0, paid.bottom > 0, step.bottom > 0, paid.is_multiple_of(step)
+  require paid.steps(step) * exact.bottom * step.top <= exact.top * step.bottom
+
+  claim not exact.is_below(paid)
+
+  prove paid.top * step.bottom == paid.steps(step) * paid.bottom * step.top
+
+  at_most_chain(paid, step.times(whole(paid.steps(step))), exact)
+}
+
 // A sum can be worked out over a factor that the two bottoms share.
 internal proof fn shared_bottom(
   a: Fraction,
