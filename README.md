@@ -59,7 +59,7 @@ For amounts of any size:
 - Sums, differences and scaling are exact, for amounts and for totals.
 - The payable amount plus the remainder is the exact amount, all in one currency.
 - The payable amount is a whole number of smallest units, and of smallest coins for cash. It's rounded in the way that you named, and the remainder is less than one such unit or coin.
-- A conversion multiplies by `buy` from the base currency and divides by `sell` to it. It's refused exactly when a quote on its way is missing. A converted total is the exact sum of its converted parts.
+- A conversion multiplies by `buy` from the base currency and divides by `sell` to it. It's refused exactly when a quote on its way is missing, and the refusal names such a pair. A converted total is the exact sum of its converted parts.
 - The exchanges shown for one amount use the board's quotes, and lead from that amount to the exact result, through the middle currency that you named and no other. Those shown for a total do that for each part in turn, with none left over, and what they bring in adds up to the exact result.
 - `quotes()` lists the quotes of those exchanges and no others, once each, in the order of first use.
 - Changing a positive amount there and back never gains anything, whether by one quote or by `convert`, directly or through the same middle currency both ways. That holds of the exact amounts, and of the payable ones if both are rounded with `:floor`.

@@ -80,6 +80,7 @@ pub fn Rates.convert(
   via: Currency? = none,
 ) -> Rounded fails NoQuote {
   claim succeeds == @can_convert(amount.currency, to, via)
+  claim if fails NoQuote(missing) { @is_blocked_by(missing, amount.currency, to, via) }
   claim if succeeds {
     result.exact.currency == to and result.is_rounded(rounding, tender)
   }
@@ -103,6 +104,10 @@ pub fn Rates.convert_total(
   via: Currency? = none,
 ) -> Rounded fails NoQuote {
   claim succeeds == every part in total.parts() { @can_convert(part.currency, to, via) }
+  claim if fails NoQuote(missing) {
+    any part in total.parts() { @is_blocked_by(missing, part.currency, to, via) }
+  }
+
   claim if succeeds {
     result.exact.currency == to and result.is_rounded(rounding, tender)
   }
@@ -147,6 +152,7 @@ pub fn Rates.convert_total(
 // Returns the exchanges that turn an amount into `to`.
 fn Rates.route(self, amount: Amount, to: Currency, via: Currency?) -> List<Exchange> fails NoQuote {
   claim succeeds == @can_convert(amount.currency, to, via)
+  claim if fails NoQuote(missing) { @is_blocked_by(missing, amount.currency, to, via) }
   claim if succeeds { @leads(result, amount, outcome(amount, result)) }
   claim if succeeds { takes_named_way(result, amount.currency, to, via) }
   claim if succeeds { outcome(amount, result).currency == to }
@@ -232,6 +238,21 @@ pub spec fn Rates.can_convert(self, from: Currency, to: Currency, via: Currency?
   from == to
     or ((from == middle or @get(from, middle) is not none)
       and (middle == to or @get(middle, to) is not none))
+}
+
+// Whether a refusal names a change of currency that's on the way, and that has no quote.
+pub spec fn Rates.is_blocked_by(
+  self,
+  missing: NoQuote,
+  from: Currency,
+  to: Currency,
+  via: Currency?,
+) -> Bool {
+  middle = via else to
+  pair = (missing.from, missing.to)
+  (pair == (from, middle) or pair == (middle, to))
+    and missing.from != missing.to
+    and @get(missing.from, missing.to) is none
 }
 
 // Whether the exchanges stop at the middle currency, if a third one is named, and at no other.
