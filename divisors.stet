@@ -59,6 +59,7 @@ fn leap(a: Integer, b: Integer) -> (Integer, Integer)? {
   // The steps so far turn (a, b) into (p * a + q * b, r * a + s * b).
   var p = 1, q = 0, r = 0, s = 1
   while high_b > 1 << leap_bits {
+    // They can be undone in whole numbers, which is why they keep the gcd.
     invariant (p * s - q * r).abs() == 1
     decreases high_b
 

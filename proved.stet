@@ -22,7 +22,6 @@ pub proof fn currencies_equal_by_value(a: Currency, b: Currency) {
       and a.cash_unit.fraction().is_worth(b.cash_unit.fraction()))
 
   a.unit.equals_by_value(b.unit)
-  a.cash_unit.equals_by_value(b.cash_unit)
 }
 
 // The order of adding leaves no trace in a total's parts.
@@ -106,13 +105,10 @@ pub fn pay_there_and_back(
   spec out = rates.way_rate(start.currency, to, via)
   spec home = rates.way_rate(to, start.currency, via)
   proof round_trip_rates(rates, start, there.payable, via)
+
+  // Neither payment is above its exact amount.
   proof floor_pays_no_more(there, tender)
   proof floor_pays_no_more(back, tender)
-  proof fraction.same_order(
-    there.exact.fraction(),
-    start.fraction().times(out),
-    there.payable.fraction(),
-  )
   proof fraction.same_order(
     back.exact.fraction(),
     there.payable.fraction().times(home),
@@ -133,6 +129,9 @@ proof fn floor_pays_no_more(rounded: Rounded, tender: Tender) {
   require rounded.is_rounded(:floor, tender)
 
   claim not rounded.exact.fraction().is_below(rounded.payable.fraction())
+
+  // Without this step, the search is slow.
+  prove rounded.exact.fraction().bottom > 0 and rounded.payable.fraction().bottom > 0
 
   fraction.fewer_steps(
     rounded.exact.fraction(),

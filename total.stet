@@ -116,17 +116,12 @@ fn break_ties(take by_code: List<Amount>) -> List<Amount> {
   claim result.sorted((a, b) => a.currency.precedes(b.currency))
 
   var parts = List<Amount>()
-  for done, part in take by_code {
-    invariant is_permutation(parts, (old by_code)[..done])
+  for part in take by_code {
+    // This holds however `by_code` is ordered. Its order only saves time.
     invariant parts.sorted((a, b) => a.currency.precedes(b.currency))
 
     var at = parts.size
-    while at > 0 and part.currency.is_before(parts[at - 1].currency) {
-      invariant 0 <= at <= parts.size
-      invariant every later in at..parts.size { part.currency.precedes(parts[later].currency) }
-
-      at -= 1
-    }
+    while at > 0 and part.currency.is_before(parts[at - 1].currency) { at -= 1 }
 
     proof fits_at(parts, at, part.currency)
     parts.insert(at, part)
@@ -138,7 +133,6 @@ fn break_ties(take by_code: List<Amount>) -> List<Amount> {
 pub fn Total.is_zero(self) -> Bool {
   claim result == every currency: Currency { @held(currency).top == 0 }
 
-  prove every currency, _ in @figures { @held(currency).top != 0 }
   @figures.is_empty()
 }
 
@@ -153,6 +147,9 @@ pub fn Total.add(edit self, amount: Amount) {
   } else {
     amount.value
   }
+
+  // Without this step, the search is slow.
+  prove sum.fraction().is_worth(@held(amount.currency).plus(amount.fraction()))
 
   if sum.sign() == 0 {
     _ = @figures.swap_remove(amount.currency)

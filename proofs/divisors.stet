@@ -37,7 +37,6 @@ proof fn certify(divisor: Int, a: Int, b: Int, rest: Pair, weights: Pair) {
   down = weights.first * cofactors(a, b).first + weights.second * cofactors(a, b).second
   prove greatest == up * divisor
   prove divisor == down * greatest
-  mutual_multiples(divisor, greatest, up, down)
 }
 
 proof fn mutual_multiples(a: Int, b: Int, up: Int, down: Int) {
@@ -57,7 +56,6 @@ proof fn same_gcd(a: Int, b: Int, p: Int, q: Int, r: Int, s: Int) {
   weights = bezout(a, b)
   new_a = p * a + q * b
   new_b = r * a + s * b
-  prove sign * (s * new_a - q * new_b) == a and sign * (p * new_b - r * new_a) == b
   certify(
     gcd_of(a, b),
     new_a,
@@ -73,9 +71,6 @@ proof fn same_gcd(a: Int, b: Int, p: Int, q: Int, r: Int, s: Int) {
 internal proof fn gcd_divides(a: Int, b: Int) {
   claim if gcd_of(a, b) > 0 { a % gcd_of(a, b) == 0 and b % gcd_of(a, b) == 0 }
   claim gcd_of(a, b) <= max(a.abs(), b.abs())
-
-  prove cofactors(a, b).first * gcd_of(a, b) == a
-  prove cofactors(a, b).second * gcd_of(a, b) == b
 }
 
 // A common divisor that the gcd divides is the gcd.
@@ -114,7 +109,6 @@ proof fn certify_coprime(a: Int, b: Int, a_weight: Int, b_weight: Int) {
   claim are_coprime(a, b) and are_coprime(b, a)
 
   certify(1, a, b, Pair { first: a, second: b }, Pair { first: a_weight, second: b_weight })
-  same_gcd(a, b, 0, 1, 1, 0)
 }
 
 // Two numbers share no factor once their gcd is divided out.

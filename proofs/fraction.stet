@@ -20,12 +20,6 @@ internal proof fn worth_chain(a: Fraction, b: Fraction, c: Fraction) {
   claim a.is_worth(c)
 }
 
-internal proof fn below_chain(a: Fraction, b: Fraction, c: Fraction) {
-  require a.bottom > 0, b.bottom > 0, c.bottom > 0
-
-  claim if a.is_below(b) and b.is_below(c) { a.is_below(c) }
-}
-
 internal proof fn equal_sums(a: Fraction, b: Fraction, other_a: Fraction, other_b: Fraction) {
   require a.is_worth(other_a), b.is_worth(other_b)
 
@@ -45,8 +39,6 @@ internal proof fn same_multiple(
   if total.is_multiple_of(step) {
     count = total.steps(step)
     prove total.top * step.bottom == count * total.bottom * step.top
-    worth_chain(other_total, total, step.times(whole(count)))
-    product_step(other_total, step, other_step, whole(count))
     counts_steps(other_total, other_step, count)
   }
 }
@@ -84,7 +76,6 @@ internal proof fn within_a_step(
   equal_sums(exact, paid.negated(), exact, step.times(whole(count)).negated())
   worth_chain(left, exact.minus(paid), plain)
   prove plain.is_below(step) and plain.negated().is_below(step)
-  same_order(left.negated(), plain.negated(), step)
 }
 
 internal proof fn adds_back(exact: Fraction, paid: Fraction, left: Fraction) {
@@ -132,7 +123,6 @@ internal proof fn shrinks(start: Fraction, first: Fraction, second: Fraction, en
 
   claim end.is_between_zero_and(start)
 
-  no_gain(start, first, second, end)
   no_gain(start.negated(), first, second, end.negated())
 }
 
@@ -152,15 +142,7 @@ internal proof fn no_gain_with_losses(
 
   lossless = start.times(first).times(second)
   prove not lossless.is_below(middle.times(second))
-  at_most_chain(end, middle.times(second), lossless)
   no_gain(start, first, second, lossless)
-  at_most_chain(end, lossless, start)
-}
-
-proof fn at_most_chain(a: Fraction, b: Fraction, c: Fraction) {
-  require a.bottom > 0, b.bottom > 0, c.bottom > 0
-
-  claim if not b.is_below(a) and not c.is_below(b) { not c.is_below(a) }
 }
 
 internal proof fn fewer_steps(exact: Fraction, paid: Fraction, step: Fraction) {
@@ -168,10 +150,6 @@ internal proof fn fewer_steps(exact: Fraction, paid: Fraction, step: Fraction) {
   require paid.steps(step) * exact.bottom * step.top <= exact.top * step.bottom
 
   claim not exact.is_below(paid)
-
-  prove paid.top * step.bottom == paid.steps(step) * paid.bottom * step.top
-
-  at_most_chain(paid, step.times(whole(paid.steps(step))), exact)
 }
 
 // A sum can be worked out over a factor that the two bottoms share.

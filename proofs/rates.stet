@@ -27,7 +27,6 @@ proof fn one_more_route(
   claim rates.proceeds(earlier + route, parts, to, via) is some(proceeds)
     and after.is_worth(proceeds)
 
-  prove (earlier + route)[earlier.size..] == route and (earlier + route)[..earlier.size] == earlier
   fraction.sum_step(after, before, end.fraction(), so_far else whole(0), end.fraction())
 }
 
@@ -55,6 +54,7 @@ internal proof fn round_trip_rates(rates: Rates, start: Amount, there: Amount, v
   middle = via else to
   if way_length(from, to, via) == 1 { quote_cannot_gain(rates, from, to) }
   if way_length(from, to, via) == 2 {
+    // Each of the two quotes is used once in each direction.
     quote_cannot_gain(rates, from, middle)
     quote_cannot_gain(rates, middle, to)
     two_cannot_gain(

@@ -22,7 +22,6 @@ proof fn sum_is_lowest(a: Fraction, b: Fraction, a_rest: Int, b_rest: Int, sum: 
   divisors.coprime_factors(sum.top, gcd_of(top, shared), a_rest, 1)
   divisors.coprime_factors(sum.top, gcd_of(top, shared), b_rest, 1)
   divisors.coprime_product(sum.top, sum.bottom, a_rest)
-  divisors.coprime_product(sum.top, sum.bottom * a_rest, b_rest)
 }
 
 // So does the one in `mul`.
@@ -38,8 +37,6 @@ proof fn product_is_lowest(a: Fraction, b: Fraction, left: Fraction, right: Frac
   divisors.coprime_factors(left.top, left_canceled, right.bottom, right_canceled)
   divisors.coprime_factors(right.top, right_canceled, left.bottom, left_canceled)
   divisors.coprime_product(left.top, left.bottom, right.bottom)
-  divisors.coprime_product(right.top, left.bottom, right.bottom)
-  divisors.coprime_product(left.bottom * right.bottom, left.top, right.top)
 }
 
 // Reducing two numbers that were read changes neither their signs nor how they compare.
@@ -53,8 +50,6 @@ internal proof fn compare_as_written(a: Ratio, a_text: [u8], b: Ratio, b_text: [
   claim a.fraction().is_below(b.fraction()) == a_value.is_below(b_value)
   claim a.fraction().is_multiple_of(b.fraction()) == a_value.is_multiple_of(b_value)
 
-  fraction.same_order(a.fraction(), a_value, b.fraction())
   fraction.same_order(b.fraction().negated(), b_value.negated(), a_value.negated())
-  fraction.same_multiple(a.fraction(), b.fraction(), a_value, b_value)
   fraction.same_multiple(a_value, b_value, a.fraction(), b.fraction())
 }

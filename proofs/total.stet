@@ -10,9 +10,7 @@ proof fn fits_at(parts: [Amount], at: Int, new: Currency) {
     order_is_strict(new, parts[at - 1].currency, parts[i].currency)
   }
 
-  claim every i in at..parts.size { not parts[i].currency.precedes(new) } by {
-    order_is_strict(new, parts[i].currency, new)
-  }
+  claim every i in at..parts.size { not parts[i].currency.precedes(new) }
 }
 
 proof fn no_ties(parts: [Amount]) {
@@ -45,8 +43,6 @@ proof fn order_is_strict(a: Currency, b: Currency, c: Currency) {
 
   a.unit.equals_by_value(b.unit)
   a.cash_unit.equals_by_value(b.cash_unit)
-  fraction.below_chain(c.unit.fraction(), a.unit.fraction(), b.unit.fraction())
-  fraction.below_chain(c.cash_unit.fraction(), a.cash_unit.fraction(), b.cash_unit.fraction())
 }
 
 internal proof fn one_listing(a: Total, b: Total, a_parts: [Amount], b_parts: [Amount]) {
@@ -58,7 +54,6 @@ internal proof fn one_listing(a: Total, b: Total, a_parts: [Amount], b_parts: [A
 
   prove every currency: Currency { a.held(currency) == b.held(currency) }
   prove every part in a_parts { b_parts.has(part) } by { is_listed(b, b_parts, part) }
-  prove every part in b_parts { a_parts.has(part) } by { is_listed(a, a_parts, part) }
 
   same_members_sorted(a_parts, b_parts, (x, y) => x.currency.precedes(y.currency))
 }
