@@ -57,7 +57,7 @@ pub fn Currency.new(code: Str, unit: Str, cash_unit: Str? = none) -> Currency
 
 // The order in which currencies are listed: by code, then the larger unit first, and then the
 // larger coin. Every field has a say, so that two different currencies never tie.
-pub fn Currency.is_before(self, other: Currency) -> Bool {
+internal fn Currency.is_before(self, other: Currency) -> Bool {
   claim result == @precedes(other)
 
   proof @unit.equals_by_value(other.unit)

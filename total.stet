@@ -86,7 +86,8 @@ pub fn Total.get(self, currency: Currency) -> Amount {
   Amount { value: @figures.get(currency) else Ratio.from_int(0), currency }
 }
 
-// Returns each part that isn't zero, in the order of `Currency.is_before`.
+// Returns each part that isn't zero, in the order of their codes. If two share a code, the one with
+// the larger unit comes first, and then the one with the larger coin.
 pub fn Total.parts(self) -> List<Amount> {
   claim every part in result {
     part.fraction() == @held(part.currency) and part.fraction().top != 0
