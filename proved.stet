@@ -1,7 +1,7 @@
 // Laws about several calls. This file is only here for its proofs, and users can't import it.
 import ./amount { Amount }
 import ./currency { Currency, Tender }
-import ./fraction
+import ./fraction { Fraction }
 import ./quote { Quote }
 import ./rates { NoQuote, Rates, round_trip_rates }
 import ./rounded { Rounded }
@@ -107,13 +107,8 @@ pub fn pay_there_and_back(
   proof round_trip_rates(rates, start, there.payable, via)
 
   // Neither payment is above its exact amount.
-  proof floor_pays_no_more(there, tender)
-  proof floor_pays_no_more(back, tender)
-  proof fraction.same_order(
-    back.exact.fraction(),
-    there.payable.fraction().times(home),
-    back.payable.fraction(),
-  )
+  proof floor_pays_no_more(there, tender, rates.worth(start, to, via))
+  proof floor_pays_no_more(back, tender, rates.worth(there.payable, start.currency, via))
   proof fraction.no_gain_with_losses(
     start.fraction(),
     out,
@@ -125,10 +120,10 @@ pub fn pay_there_and_back(
   back.payable
 }
 
-proof fn floor_pays_no_more(rounded: Rounded, tender: Tender) {
-  require rounded.is_rounded(:floor, tender)
+proof fn floor_pays_no_more(rounded: Rounded, tender: Tender, worth: Fraction) {
+  require rounded.is_rounded(:floor, tender), rounded.exact.fraction().is_worth(worth)
 
-  claim not rounded.exact.fraction().is_below(rounded.payable.fraction())
+  claim rounded.payable.fraction().bottom > 0 and not worth.is_below(rounded.payable.fraction())
 
   // Without this step, the search is slow.
   prove rounded.exact.fraction().bottom > 0 and rounded.payable.fraction().bottom > 0
@@ -138,4 +133,5 @@ proof fn floor_pays_no_more(rounded: Rounded, tender: Tender) {
     rounded.payable.fraction(),
     rounded.exact.currency.step(tender).fraction(),
   )
+  fraction.same_order(rounded.exact.fraction(), worth, rounded.payable.fraction())
 }
