@@ -39,6 +39,16 @@ test "parts that share a code have one order, whatever the order of adding" {
   expect "{total}" == "1.000 EUR + 2.00 USD + 3.00 USD + 4.000 USD"
 }
 
+// If listing took time in proportion to the square of the parts, this would run out of time.
+test "thousands of parts that share a code are listed quickly" {
+  var smallest_first = List<Amount>()
+  for coin in 1..=20_000 {
+    smallest_first.push(Amount.from_units(1, Currency("PTS", "1", cash_unit: "{coin}")))
+  }
+
+  expect Total.of(smallest_first).parts() == smallest_first.reversed()
+}
+
 test "each part is rounded in its own currency" {
   shares = Total.of([amount("100 JPY"), amount("10 CHF")]).scale(Ratio(1, 3)).round(:half_up, :cash)
   expect shares.map(share => share.payable) == [amount("3.35 CHF"), amount("33 JPY")]
