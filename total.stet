@@ -103,22 +103,22 @@ pub fn Total.parts(self) -> List<Amount> {
 
   claim result.strictly_sorted((a, b) => a.currency.precedes(b.currency))
 
-  var by_code = @figures.map((currency, value) => Amount { value, currency })
-  by_code.sort_by(part => part.currency.code[..])
-  parts = break_ties(by_code)
+  var amounts = @figures.map((currency, value) => Amount { value, currency })
+  amounts.sort_with((a, b) => a.currency.is_before(b.currency))
+  parts = insertion_sort(amounts)
   proof no_ties(parts)
   parts
 }
 
-// An insertion sort, which only has to move the parts that share a code. One `sort_with` would do
-// both jobs, but its order can't be proved for a comparison that allocates, as `is_before` does.
-fn break_ties(take by_code: List<Amount>) -> List<Amount> {
-  claim is_permutation(result, old by_code)
+// The prover can't show that `sort_with` sorts by a comparison of big numbers, so the proof of the
+// order rests on this. It takes just one comparison for each part that's already in its place.
+fn insertion_sort(take amounts: List<Amount>) -> List<Amount> {
+  claim is_permutation(result, old amounts)
   claim result.sorted((a, b) => a.currency.precedes(b.currency))
 
   var parts = List<Amount>()
-  for part in take by_code {
-    // This holds however `by_code` is ordered. Its order only saves time.
+  for part in take amounts {
+    // This holds however `amounts` is ordered. Its order only saves time.
     invariant parts.sorted((a, b) => a.currency.precedes(b.currency))
 
     var at = parts.size
