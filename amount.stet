@@ -44,6 +44,7 @@ pub UnitsError is Shown {
 // Reads a number as `Ratio.parse` does, as in `Amount.parse("19.99", usd)`. It never rounds.
 pub fn Amount.parse(text: Str, currency: Currency) -> Amount fails NotANumber {
   claim succeeds == (written_value(text) is not none)
+  claim if fails NotANumber(bad) { bad.text == text }
   claim if succeeds {
     result.currency == currency and result.value.is_written(text)
   }
@@ -78,6 +79,7 @@ pub fn Amount.to_units(self) -> Int fails UnitsError {
 // To add amounts of different currencies, use a Total.
 pub fn Amount.add(self, other: Amount) -> Amount fails CurrencyMismatch {
   claim fails == (@currency != other.currency)
+  claim if fails CurrencyMismatch(pair) { pair.left == @currency and pair.right == other.currency }
   claim if succeeds { result.currency == @currency }
   claim if succeeds {
     result.fraction().is_worth(@fraction().plus(other.fraction()))
@@ -89,6 +91,7 @@ pub fn Amount.add(self, other: Amount) -> Amount fails CurrencyMismatch {
 
 pub fn Amount.sub(self, other: Amount) -> Amount fails CurrencyMismatch {
   claim fails == (@currency != other.currency)
+  claim if fails CurrencyMismatch(pair) { pair.left == @currency and pair.right == other.currency }
   claim if succeeds { result.currency == @currency }
   claim if succeeds {
     result.fraction().is_worth(@fraction().minus(other.fraction()))
@@ -121,6 +124,7 @@ pub fn Amount.round(self, rounding: Round, tender: Tender = :account) -> Rounded
 // Returns -1, 0 or 1 as this amount is less than, equal to or greater than `other`.
 pub fn Amount.compare(self, other: Amount) -> Int fails CurrencyMismatch {
   claim fails == (@currency != other.currency)
+  claim if fails CurrencyMismatch(pair) { pair.left == @currency and pair.right == other.currency }
   claim if succeeds { result == @value.compare(other.value) }
 
   @check_same_currency(other)

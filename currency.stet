@@ -46,6 +46,22 @@ pub fn Currency.new(code: Str, unit: Str, cash_unit: Str? = none) -> Currency
       and result.cash_unit.is_written(cash_unit else unit)
   }
 
+  // The reason for a refusal is true of what was given.
+  claim if fails NotANumber(bad) {
+    (bad.text == unit or bad.text == (cash_unit else unit)) and written_value(bad.text) is none
+  }
+
+  claim if fails InvalidCurrency(reason) {
+    written_value(unit) is some(unit_value)
+      and written_value(cash_unit else unit) is some(cash_value)
+      and match reason {
+        :blank_code => code.is_blank()
+        :unit_not_positive => unit_value.top <= 0 or cash_value.top <= 0
+        :cash_unit_not_a_multiple =>
+          unit_value.top > 0 and not cash_value.is_multiple_of(unit_value)
+      }
+  }
+
   smallest = Ratio.parse(unit)
   coin = Ratio.parse(cash_unit else unit)
   proof ratio.compare_as_written(coin, cash_unit else unit, smallest, unit)

@@ -1,7 +1,7 @@
 // A dealer's two rates for a pair of currencies, and the choice between them.
 import ./amount { Amount }
 import ./currency { Currency }
-import ./fraction { written_value }
+import ./fraction { Fraction, written_value }
 import ./ratio { NotANumber, Ratio }
 
 // Both rates are the price of one `base` in `counter`, from the dealer's side of the desk.
@@ -34,12 +34,31 @@ pub InvalidQuote is Shown {
   }
 }
 
+// Whether a quote with these terms really has this fault.
+pub spec fn InvalidQuote.is_true_of(
+  self,
+  base: Currency,
+  counter: Currency,
+  buy: Fraction,
+  sell: Fraction,
+) -> Bool {
+  match self {
+    :same_currency => base == counter
+    :rate_not_positive => buy.top <= 0 or sell.top <= 0
+    :buy_above_sell => sell.is_below(buy)
+  }
+}
+
 pub fn Quote.new(base: Currency, counter: Currency, buy: Ratio, sell: Ratio) -> Quote
     fails InvalidQuote {
   claim succeeds
     == (base != counter and buy.sign() > 0 and sell.sign() > 0 and buy.compare(sell) <= 0)
   claim if succeeds {
     result.base == base and result.counter == counter and result.buy == buy and result.sell == sell
+  }
+
+  claim if fails InvalidQuote(reason) {
+    reason.is_true_of(base, counter, buy.fraction(), sell.fraction())
   }
 
   if base == counter { fail :same_currency }
@@ -61,6 +80,15 @@ pub fn Quote.parse(base: Currency, counter: Currency, buy: Str, sell: Str) -> Qu
       and not high.is_below(low))
   claim if succeeds { result.base == base and result.counter == counter }
   claim if succeeds { result.buy.is_written(buy) and result.sell.is_written(sell) }
+  claim if fails NotANumber(bad) {
+    (bad.text == buy or bad.text == sell) and written_value(bad.text) is none
+  }
+
+  claim if fails InvalidQuote(reason) {
+    written_value(buy) is some(low)
+      and written_value(sell) is some(high)
+      and reason.is_true_of(base, counter, low, high)
+  }
 
   buy_rate = Ratio.parse(buy)
   sell_rate = Ratio.parse(sell)

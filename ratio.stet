@@ -220,6 +220,7 @@ pub NotANumber is Shown {
 // rounding.
 pub fn Ratio.parse(text: Str) -> Ratio fails NotANumber {
   claim succeeds == (written_value(text) is not none)
+  claim if fails NotANumber(bad) { bad.text == text }
   claim if succeeds { result.is_written(text) }
 
   Ratio.read(text) else fail NotANumber { text }
