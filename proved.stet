@@ -90,7 +90,8 @@ pub fn pay_there_and_back(
   rates: Rates,
   start: Amount,
   to: Currency,
-  tender: Tender,
+  tender_there: Tender,
+  tender_back: Tender,
   via: Currency?,
 ) -> Amount fails NoQuote {
   claim succeeds == rates.can_convert(start.currency, to, via)
@@ -99,16 +100,16 @@ pub fn pay_there_and_back(
     not start.fraction().is_below(result.fraction())
   }
 
-  there = rates.convert(start, to, :floor, tender, via)
-  back = rates.convert(there.payable, start.currency, :floor, tender, via)
+  there = rates.convert(start, to, :floor, tender_there, via)
+  back = rates.convert(there.payable, start.currency, :floor, tender_back, via)
 
   spec out = rates.way_rate(start.currency, to, via)
   spec home = rates.way_rate(to, start.currency, via)
   proof round_trip_rates(rates, start, there.payable, via)
 
   // Neither payment is above its exact amount.
-  proof floor_pays_no_more(there, tender, rates.worth(start, to, via))
-  proof floor_pays_no_more(back, tender, rates.worth(there.payable, start.currency, via))
+  proof floor_pays_no_more(there, tender_there, rates.worth(start, to, via))
+  proof floor_pays_no_more(back, tender_back, rates.worth(there.payable, start.currency, via))
   proof fraction.no_gain_with_losses(
     start.fraction(),
     out,
