@@ -54,6 +54,7 @@ demo/main.stet is an expense report to start from. Build it with `stet build dem
 For amounts of any size:
 - Fractions are always in lowest terms. So `==` on ratios and amounts goes by value, and two declarations are one currency exactly when their codes and the values of both units agree.
 - `Ratio.parse` accepts exactly the decimals and fractions, and gives the number that was written.
+- A printed ratio reads back as the same number. An amount prints as its exact value, a space and its currency's code.
 - A declared currency has the code and units that you gave, a parsed amount has that value and currency, and a quote has that pair and those two rates. Each is refused exactly when it isn't valid, and for a reason that's true of it.
 - Adding, subtracting or comparing two amounts fails exactly when their currencies differ, and the failure holds those two. Adding to a total changes only that currency's figure.
 - Two totals are equal exactly when they hold the same of every currency, and then they list the same parts in the same order: by code, then the larger unit, then the larger coin.
@@ -70,6 +71,6 @@ Where the proofs stop:
 - They're about calls that return, and they rely on the claims of Stet's `big` package. They say nothing about time or memory.
 - A trip there and back can gain if a payment is rounded up, or if it comes back another way, since quotes aren't checked against each other. A negative amount shrinks toward zero as a positive one does, so a debt gets smaller (see NOTES.md).
 
-Printing is only tested, including that a printed number reads back the same. The tests also compare arithmetic and conversions with separate models, on small numbers and on those of hundreds of digits, and run 200,000 lines in 200 currencies.
+Whether a number prints as a decimal or a fraction, and with how many places, is only tested. So is the text of a total, a quote or an exchange. The tests also compare arithmetic and conversions with separate models, on small numbers and on those of hundreds of digits, and run 200,000 lines in 200 currencies.
 
 Checked at run time: `Ratio.inverse` panics on zero, and `exact_steps` and `rounded_steps` on a step that isn't positive. The package's own calls are proved never to do that.

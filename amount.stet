@@ -14,6 +14,10 @@ pub spec fn Amount.fraction(self) -> Fraction { @value.fraction() }
 pub Amount is Shown {
   // Prints the exact value, as in "5.00 USD", "0.004 USD" or "1/3 USD".
   fn text(self) -> Text {
+    spec ending = " ".bytes + @currency.code.bytes
+
+    claim result.bytes.strip_suffix(ending) is some(number) and @value.is_written(number)
+
     "{@value.padded_text(@currency.unit.decimal_places() else 0)} {@currency}"
   }
 }

@@ -1,6 +1,6 @@
 // Fractions as school teaches them. The package's claims are written in these terms, and none of
 // this is compiled.
-part proofs/fraction
+part proofs/digits, proofs/fraction
 
 import big
 
@@ -44,6 +44,8 @@ pub spec fn Fraction.plus(self, other: Fraction) -> Fraction {
 }
 
 pub spec fn Fraction.negated(self) -> Fraction { Fraction { top: -@top, bottom: @bottom } }
+
+pub spec fn Fraction.abs(self) -> Fraction { Fraction { top: @top.abs(), bottom: @bottom } }
 
 pub spec fn Fraction.minus(self, other: Fraction) -> Fraction { @plus(other.negated()) }
 

@@ -4,6 +4,7 @@ import ./currency { Currency, Tender }
 import ./fraction { Fraction }
 import ./quote { Quote }
 import ./rates { NoQuote, Rates, round_trip_rates }
+import ./ratio { Ratio }
 import ./rounded { Rounded }
 import ./total { Total }
 
@@ -22,6 +23,21 @@ pub proof fn currencies_equal_by_value(a: Currency, b: Currency) {
       and a.cash_unit.fraction().is_worth(b.cash_unit.fraction()))
 
   a.unit.equals_by_value(b.unit)
+}
+
+// A number that's saved as text, as a remainder may be, comes back the same.
+pub fn print_and_read(number: Ratio) -> Ratio {
+  claim succeeds and result == number
+
+  text = "{number}"
+  back = Ratio.parse(text)
+  proof fraction.worth_chain(
+    back.fraction(),
+    fraction.written_value(text) else fraction.whole(0),
+    number.fraction(),
+  )
+  proof back.equals_by_value(number)
+  back
 }
 
 // The order of adding leaves no trace in a total's parts.

@@ -4,7 +4,7 @@ part proofs/ratio
 import big { Integer, Nat }
 import system
 import ./divisors { are_coprime, gcd, gcd_of }
-import ./fraction { Fraction, unsigned_value, whole, written_value }
+import ./fraction { Fraction, are_digits, decimal_value, unsigned_value, whole, written_value }
 
 // A Ratio is kept in lowest terms, so `==` compares values.
 pub type Ratio { pub readonly numerator: Integer, pub readonly denominator: Integer }
@@ -266,9 +266,22 @@ fn read_digits(text: Str) -> Integer? {
 // Writes the number exactly: as a decimal with at least `min_places` places if it has one that
 // ends, and otherwise as a fraction.
 pub fn Ratio.padded_text(self, min_places: Size) -> Text {
-  (whole_part, places) = @decimal_digits() else return "{@numerator}/{@denominator}"
+  claim @is_written(result)
+
+  (whole_part, places) = @decimal_digits() else {
+    proof fraction.fraction_reads_back(@fraction())
+    return "{@numerator}/{@denominator}"
+  }
+
   sign = if @numerator.negative { "-" } else { "" }
   padded = places.pad_end(min_places, '0')
+  proof fraction.trailing_zeros(whole_part, places, padded)
+  proof fraction.worth_chain(
+    @fraction().abs(),
+    decimal_value(whole_part, places),
+    decimal_value(whole_part, padded),
+  )
+  proof fraction.decimal_reads_back(whole_part, padded)
   if padded.is_empty() { "{sign}{whole_part}" } else { "{sign}{whole_part}.{padded}" }
 }
 
@@ -280,6 +293,13 @@ pub fn Ratio.decimal_places(self) -> Size? {
 
 // Returns the digits before and after the point, or none if they never end.
 fn Ratio.decimal_digits(self) -> (Text, Text)? {
+  claim if result is some((before, after)) {
+    before.size > 0
+      and are_digits(before)
+      and are_digits(after)
+      and @fraction().abs().is_worth(decimal_value(before, after))
+  }
+
   // A decimal ends if its denominator is all twos and fives, and it has fewer of those than bits.
   enough_places = @denominator.magnitude.bit_length()
   shifted = @numerator.abs().mul(Integer.from_int(10).pow(enough_places))
@@ -287,8 +307,18 @@ fn Ratio.decimal_digits(self) -> (Text, Text)? {
   if not division.remainder.is_zero() { return none }
 
   digits = division.quotient.decimal().pad_start(enough_places + 1, '0')
-  (
-    digits.first_bytes(digits.size - enough_places),
-    digits.last_bytes(enough_places).trim_end_chars("0"),
+  proof fraction.leading_zeros(division.quotient.value(), enough_places + 1)
+  whole_part = digits.first_bytes(digits.size - enough_places)
+  places = digits.last_bytes(enough_places)
+  trimmed = places.trim_end_chars("0")
+  prove are_digits(digits) and value_of_digits(digits, 10) == division.quotient.value()
+  prove places.size == enough_places and whole_part.bytes + places.bytes == digits.bytes
+  prove @fraction().abs().is_worth(decimal_value(whole_part, places))
+  proof fraction.trailing_zeros(whole_part, trimmed, places)
+  proof fraction.worth_chain(
+    @fraction().abs(),
+    decimal_value(whole_part, places),
+    decimal_value(whole_part, trimmed),
   )
+  (whole_part, trimmed)
 }

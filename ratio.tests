@@ -93,6 +93,20 @@ test "a ratio prints as a decimal if it has one, and otherwise as a fraction" {
   expect Ratio(1, 20).decimal_places() == 2 and Ratio(1, 3).decimal_places() is none
 }
 
+test "a decimal is printed with the places that it needs or was asked for, and no more" (
+  twos: u8,
+  fives: u8,
+  padding: u8,
+) {
+  number = Ratio.from_integer(Integer.from_int(5).pow(fives).shl(twos)).inverse()
+  expect number.decimal_places() == Int(max(twos, fives))
+
+  text = number.padded_text(padding)
+  (before, after) = text.cut('.')
+  expect before.size == 1 and (after else "").size == max(max(twos, fives), padding)
+  expect not text.ends_with(".")
+}
+
 test "what's printed reads back the same" (top: Int, bottom: Bottom, places: u8, padding: u8) {
   number = each(Ratio(top, bottom), Ratio.parse("{top}/1{"0".repeat(places)}"))
   expect Ratio.parse(number.padded_text(padding)) == number

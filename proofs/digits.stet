@@ -1,0 +1,84 @@
+// Why a printed number reads back the same.
+part of fraction
+
+internal spec fn are_digits(text: [u8]) -> Bool {
+  every c in text { '0' <= c <= '9' }
+}
+
+// The number that has these digits before and after its point.
+internal spec fn decimal_value(before: [u8], after: [u8]) -> Fraction {
+  Fraction { top: value_of_digits(before + after, 10), bottom: big.power(10, after.size) }
+}
+
+// Zeros in front of a whole number don't change it.
+internal proof fn leading_zeros(n: Int, width: Int) {
+  require n >= 0
+
+  claim are_digits(decimal(n).pad_start(width, '0'))
+  claim value_of_digits(decimal(n).pad_start(width, '0'), 10) == n
+
+  decimal_back(n)
+  zeros_in_front(width - decimal(n).char_count(), decimal(n))
+}
+
+proof fn zeros_in_front(count: Int, digits: [u8]) {
+  decreases max(count, 0) + digits.size
+
+  claim value_of_digits(repeated_byte('0', count) + digits, 10) == value_of_digits(digits, 10)
+
+  if digits.size > 0 {
+    zeros_in_front(count, digits[..digits.size - 1])
+  } else if count > 0 {
+    zeros_in_front(count - 1, digits)
+  }
+}
+
+// Nor do zeros after a decimal's last place.
+internal proof fn trailing_zeros(before: [u8], short: [u8], long: [u8]) {
+  require short.size <= long.size, long[..short.size] == short
+  require every i in short.size..long.size { long[i] == '0' }
+  decreases long.size
+
+  claim decimal_value(before, short).is_worth(decimal_value(before, long))
+
+  if long.size > short.size {
+    shorter = long[..long.size - 1]
+    trailing_zeros(before, short, shorter)
+    prove decimal_value(before, long).top == 10 * decimal_value(before, shorter).top
+    prove decimal_value(before, long).bottom == 10 * decimal_value(before, shorter).bottom
+  }
+}
+
+internal proof fn decimal_reads_back(before: [u8], after: [u8]) {
+  require before.size > 0, are_digits(before), are_digits(after)
+
+  spec text = if after.is_empty() { before } else { before + ['.'] + after }
+
+  claim written_value(text) == decimal_value(before, after)
+  claim written_value(['-'] + text) == decimal_value(before, after).negated()
+
+  prove text.find('/') is none
+  prove if after.is_empty() { text.find('.') is none } else { text.find('.') == before.size }
+  prove unsigned_value(text) == decimal_value(before, after)
+  signs_read_back(text, decimal_value(before, after))
+}
+
+internal proof fn fraction_reads_back(number: Fraction) {
+  require number.bottom > 0
+
+  claim written_value(signed_decimal(number.top) + ['/'] + signed_decimal(number.bottom)) == number
+
+  top = decimal(number.top.abs())
+  text = top + ['/'] + decimal(number.bottom)
+  decimal_back(number.top.abs())
+  decimal_back(number.bottom)
+  prove text.find('/') == top.size
+  prove unsigned_value(text) == number.abs()
+  signs_read_back(text, number.abs())
+}
+
+proof fn signs_read_back(text: [u8], value: Fraction) {
+  require text.size > 0, '0' <= text[0] <= '9', unsigned_value(text) == value
+
+  claim written_value(text) == value and written_value(['-'] + text) == value.negated()
+}
