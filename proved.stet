@@ -31,11 +31,6 @@ pub fn print_and_read(number: Ratio) -> Ratio {
 
   text = "{number}"
   back = Ratio.parse(text)
-  proof fraction.worth_chain(
-    back.fraction(),
-    fraction.written_value(text) else fraction.whole(0),
-    number.fraction(),
-  )
   proof back.equals_by_value(number)
   back
 }

@@ -315,10 +315,5 @@ fn Ratio.decimal_digits(self) -> (Text, Text)? {
   prove places.size == enough_places and whole_part.bytes + places.bytes == digits.bytes
   prove @fraction().abs().is_worth(decimal_value(whole_part, places))
   proof fraction.trailing_zeros(whole_part, trimmed, places)
-  proof fraction.worth_chain(
-    @fraction().abs(),
-    decimal_value(whole_part, places),
-    decimal_value(whole_part, trimmed),
-  )
   (whole_part, trimmed)
 }

@@ -17,7 +17,6 @@ internal proof fn leading_zeros(n: Int, width: Int) {
   claim are_digits(decimal(n).pad_start(width, '0'))
   claim value_of_digits(decimal(n).pad_start(width, '0'), 10) == n
 
-  decimal_back(n)
   zeros_in_front(width - decimal(n).char_count(), decimal(n))
 }
 
@@ -44,8 +43,6 @@ internal proof fn trailing_zeros(before: [u8], short: [u8], long: [u8]) {
   if long.size > short.size {
     shorter = long[..long.size - 1]
     trailing_zeros(before, short, shorter)
-    prove decimal_value(before, long).top == 10 * decimal_value(before, shorter).top
-    prove decimal_value(before, long).bottom == 10 * decimal_value(before, shorter).bottom
   }
 }
 
@@ -56,11 +53,6 @@ internal proof fn decimal_reads_back(before: [u8], after: [u8]) {
 
   claim written_value(text) == decimal_value(before, after)
   claim written_value(['-'] + text) == decimal_value(before, after).negated()
-
-  prove text.find('/') is none
-  prove if after.is_empty() { text.find('.') is none } else { text.find('.') == before.size }
-  prove unsigned_value(text) == decimal_value(before, after)
-  signs_read_back(text, decimal_value(before, after))
 }
 
 internal proof fn fraction_reads_back(number: Fraction) {
@@ -70,15 +62,5 @@ internal proof fn fraction_reads_back(number: Fraction) {
 
   top = decimal(number.top.abs())
   text = top + ['/'] + decimal(number.bottom)
-  decimal_back(number.top.abs())
-  decimal_back(number.bottom)
   prove text.find('/') == top.size
-  prove unsigned_value(text) == number.abs()
-  signs_read_back(text, number.abs())
-}
-
-proof fn signs_read_back(text: [u8], value: Fraction) {
-  require text.size > 0, '0' <= text[0] <= '9', unsigned_value(text) == value
-
-  claim written_value(text) == value and written_value(['-'] + text) == value.negated()
 }
