@@ -21,6 +21,7 @@ pub spec fn are_coprime(a: Int, b: Int) -> Bool { gcd_of(a, b) == 1 }
 
 pub fn gcd(x: Integer, y: Integer) -> Integer {
   claim result.value() == gcd_of(x.value(), y.value())
+  claim terminates
 
   // Nearly every call ends here, before anything is copied.
   if small_gcd(x, y) is some(found) { return Integer.from_int(found) }
