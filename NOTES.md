@@ -2,8 +2,10 @@
 
 ## Open questions
 - **Whose "buying" and "selling"?** The spec doesn't say. They are the dealer's, as on a bank's board: the dealer buys the base currency at the lower rate and sells it at the higher one.
-- **Which side does a negative amount use?** The same as a positive one in that direction, so a refund cancels its charge exactly. A debt that has to be covered by buying the currency would use the other side, and this package doesn't guess that. The price is that **rule 7 fails for a debt**: at buy 1.08 and sell 1.10, -110 EUR taken to dollars and back is -108 EUR. If negative amounts are debts and not refunds, they should use the other side.
+- **Which side does a negative amount use?** The same as a positive one in that direction, so a refund cancels its charge exactly. A debt that has to be covered by buying the currency would use the other side, and this package doesn't guess that. The price is that **rule 7 fails for a debt**: at buy 1.08 and sell 1.10, -110 EUR taken to dollars and back is -108 EUR. One conversion of a total is enough to show it: 100 EUR with -108 USD comes to 0.00 USD, but to 1.82 EUR, though covering the dollars would take every euro. If negative amounts are debts and not refunds, they should use the other side.
 - **Is the middle currency rounded?** No, since the spec asks for exact intermediate values. A caller whose bank really pays out the middle currency converts twice.
+- **Should two declarations of one code be two currencies?** They are, even if only their coins differ, but they print alike. So a refusal can read "there's no quote between USD and USD", or "between EUR and USD" while the board has a EUR/USD quote, and a quote can turn 1 USD into 2 USD. The alternatives are to refuse such a pair, or to print the units in those messages.
+- **Should a number from outside have a limit on its digits?** It has none, even as a `Ratio` field in JSON, so that any saved remainder reads back. But a million digits take about 8 seconds to read. The alternative is the limit of 5,000 digits that Stet's `big` has, with a separate call for trusted text.
 
 ## Rules that must always hold
 1. Different currencies are never added into one figure without a quote.
@@ -12,7 +14,7 @@
 4. Nothing is rounded or lost until I ask: sums, totals, ratios and middle currencies are exact at any size.
 5. A conversion uses the side of the quote that matches its direction, and is refused if no quote applies.
 6. The quotes that a result shows are the ones that produced it.
-7. Nobody makes money by changing it there and back through a quote, or through the same middle currency both ways, rounding aside.
+7. Nobody makes money by changing it there and back through a quote, or through the same middle currency both ways, rounding aside. This isn't kept for a debt: see the open question on negative amounts.
 8. Equal totals list the same parts in the same order, however they were added up.
 9. `==` goes by value, however a number was written or worked out.
 

@@ -123,6 +123,13 @@ test "a mixed total becomes one figure, with the quotes of all its parts" {
     == ["CHF/EUR", "EUR/USD", "EUR/JPY"]
 }
 
+// NOTES.md asks the owner whether a negative part should use the other side, which would give zero.
+test "euros that just cover a negative part in dollars are still worth something in euros" {
+  total = Total.of([amount("100 EUR"), amount("-108 USD")])
+  expect board().convert_total(total, usd, :half_even).exact == amount("0 USD")
+  expect board().convert_total(total, eur, :half_even).payable == amount("1.82 EUR")
+}
+
 test "a total is rounded once, and not part by part" {
   // Each part is worth less than a cent.
   total = Total.of([amount("0.01 USD"), amount("1 JPY")])
