@@ -1,11 +1,7 @@
 # Notes
 
 ## Open questions
-- **Whose "buying" and "selling"?** The spec doesn't say. They are the dealer's, as on a bank's board: the dealer buys the base currency at the lower rate and sells it at the higher one.
-- **Which side does a negative amount use?** The same as a positive one in that direction, so a refund cancels its charge exactly. A debt that has to be covered by buying the currency would use the other side, and this package doesn't guess that. The price is that **rule 7 fails for a debt**: at buy 1.08 and sell 1.10, -110 EUR taken to dollars and back is -108 EUR. One conversion of a total is enough to show it: 100 EUR with -108 USD comes to 0.00 USD, but to 1.82 EUR, though covering the dollars would take every euro. If negative amounts are debts and not refunds, they should use the other side.
-- **Is the middle currency rounded?** No, since the spec asks for exact intermediate values. A caller whose bank really pays out the middle currency converts twice.
-- **Should two declarations of one code be two currencies?** They are, even if only their coins differ, but they print alike. So a refusal can read "there's no quote between USD and USD", or "between EUR and USD" while the board has a EUR/USD quote, and a quote can turn 1 USD into 2 USD. The alternatives are to refuse such a pair, or to print the units in those messages.
-- **Should a number from outside have a limit on its digits?** It has none, even as a `Ratio` field in JSON, so that any saved remainder reads back. But a million digits take about 8 seconds to read. The alternative is the limit of 5,000 digits that Stet's `big` has, with a separate call for trusted text.
+None.
 
 ## Rules that must always hold
 1. Different currencies are never added into one figure without a quote.
@@ -14,12 +10,18 @@
 4. Nothing is rounded or lost until I ask: sums, totals, ratios and middle currencies are exact at any size.
 5. A conversion uses the side of the quote that matches its direction, and is refused if no quote applies.
 6. The quotes that a result shows are the ones that produced it.
-7. Nobody makes money by changing it there and back through a quote, or through the same middle currency both ways, rounding aside. This isn't kept for a debt: see the open question on negative amounts.
+7. Nobody makes money by changing an amount that isn't negative there and back through a quote, or through the same middle currency both ways, rounding aside.
 8. Equal totals list the same parts in the same order, however they were added up.
 9. `==` goes by value, however a number was written or worked out.
+10. The lines of a statement or a split add up: their payable figures to exactly the payable total, and their remainders to its remainder. Rules 2 and 3 hold for each line.
+11. A full refund undoes each line: negating every amount negates every figure, with floor and ceiling swapped.
 
 ## Other rules
-- A currency is its whole declaration. Two that share a code but differ in a unit are different currencies, and neither can use the other's quotes.
+- A quote's sides are the dealer's: it buys the base currency at the lower rate, and sells it at the higher one.
+- A middle currency isn't rounded. A caller whose bank really pays it out converts twice.
+- A negative amount is a refund. It uses the same side of a quote as a positive one, so it cancels its charge exactly.
+- A number has no limit on its digits, even as a `Ratio` field in JSON.
+- A currency is its whole declaration. Two that share a code but differ in a unit or a coin are different currencies. They print alike, and neither can use the other's quotes.
 - A code is any text that isn't blank, and is compared exactly. A unit is any positive number, and a cash unit has to be a whole number of smallest units.
 - A quote is refused if its currencies are the same, a rate isn't positive, or its buying rate is above its selling rate. Quotes aren't checked against each other, so a loop through three currencies can gain.
 - A new quote replaces the one for its pair, even if that had the other base. Quotes don't expire.
@@ -28,3 +30,8 @@
 - A zero amount needs a quote like any other. But a total drops a part that comes to zero, so that part needs none.
 - A total lists its parts in the order of their codes. Of two that share a code, the one with the larger unit comes first, or if those are equal, the one with the larger coin. A total prints as "0" if it has none. If one part has no quote, its whole conversion is refused.
 - `to_units` never rounds. It fails if the amount isn't a whole number of units, or if that number doesn't fit in an Int.
+- A statement has one line for each result, in the order given, and uses only their exact amounts and exchanges. Its total is the exact sum, rounded once in the way named, and shows every line's exchanges in order.
+- A line is paid at the whole unit or coin just below or just above its exact amount, whichever way the total is rounded. Of the choices that add up, the one with the least sum of remainders, ignoring signs, is taken. A tie goes away from zero at the first line where the choices differ.
+- A result in another currency refuses the whole statement, even if it's zero. The refusal names the first such line, and both currencies.
+- A split is the statement of the exact shares. It's refused if there are no weights, if one is negative (the first is named), or else if all are zero. A total is split part by part, with no quote, and bad weights are refused even if it's empty.
+- A refusal holds a line's or a weight's position as an index from 0, as lists do. Its message counts from 1, as people do.

@@ -47,6 +47,8 @@ demo/main.stet is an expense report to start from. Build it with `stet build dem
 - **Rounding.** You always name the way: `:half_even`, `:half_up`, `:half_down`, `:up` (away from zero), `:down`, `:ceiling` or `:floor`. Pass `:cash` after it to round to the smallest coin. To carry on without a rounding, use a result's `exact`.
 - **Sides.** In a quote for EUR/USD, `buy` is the dollars that the dealer pays for a euro, and `sell` is the dollars that it charges for one. So euros become dollars by multiplying by `buy`, and dollars become euros by dividing by `sell`. If you have one rate, give it twice.
 - **Routes.** A conversion is direct, or goes through the currency that you name with `via`. It never looks for another way, and fails with `NoQuote`. Neither a middle currency nor the parts of a converted total are rounded.
+- **Refunds.** A negative amount is a refund. It uses the same side of a quote as its charge, and so cancels it exactly.
+- **Declare each currency once.** Two declarations of one code that differ in a unit or a coin are two currencies. They print alike and can't share quotes, so a refusal can read "there's no quote between EUR and USD" while the board has a EUR/USD quote.
 - **Text.** Numbers are read and printed as `-12.50` or `1/3`, with no separators or exponents. To save a remainder, save the text of its `value`. There's no limit on digits, and the time grows with their square, so limit the length of text from strangers.
 
 ## What's proved
@@ -69,7 +71,7 @@ For amounts of any size:
 
 Where the proofs stop:
 - They're about calls that return, and they rely on the claims of Stet's `big` package. They say nothing about time or memory.
-- A trip there and back can gain if a payment is rounded up, or if it comes back another way, since quotes aren't checked against each other. A negative amount shrinks toward zero as a positive one does, so a debt gets smaller (see NOTES.md).
+- A trip there and back can gain if a payment is rounded up, or if it comes back another way, since quotes aren't checked against each other. The rule is about amounts that aren't negative: a refund shrinks toward zero just as its charge does.
 
 Whether a number prints as a decimal or a fraction, and with how many places, is only tested. So is the text of a total, a quote or an exchange. The tests also compare arithmetic and conversions with separate models, on small numbers and on those of hundreds of digits, and run 200,000 lines in 200 currencies.
 
