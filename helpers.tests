@@ -3,9 +3,11 @@ import big { Integer, Nat }
 import random { Rng }
 import ./amount { Amount }
 import ./currency { Currency }
+import ./statement { Statement }
 
 pub const usd: Currency = declare("USD", "0.01")
 pub const eur: Currency = declare("EUR", "0.01")
+pub const thb: Currency = declare("THB", "0.01")
 pub const jpy: Currency = declare("JPY", "1")
 pub const chf: Currency = declare("CHF", "0.01", "0.05")
 
@@ -16,9 +18,20 @@ fn declare(code: Str, unit: Str, cash_unit: Str? = none) -> Currency {
 // Reads text such as "19.99 USD".
 pub fn amount(text: Str) -> Amount {
   (number, code) = text.cut(' ')
-  currency =
-    [usd, eur, jpy, chf].first_where(known => known.code == code) else panic("no such currency")
+  currency = [usd, eur, thb, jpy, chf].first_where(known => known.code == code)
+    else panic("no such currency")
   Amount.parse(number, currency)
+}
+
+// Writes the payable figures, as in "0.50 USD + 0.25 USD = 0.75 USD".
+pub fn payables(statement: Statement) -> Text {
+  statement.lines.map(line => "{line.payable}").join(" + ") + " = {statement.total.payable}"
+}
+
+// Writes the remainders in the same way, as bare numbers.
+pub fn remainders(statement: Statement) -> Text {
+  statement.lines.map(line => "{line.remainder.value}").join(" + ")
+    + " = {statement.total.remainder.value}"
 }
 
 // Returns a number of either sign and of 1 to 400 bits, which is never zero. Generated arguments

@@ -12,6 +12,7 @@ import ./quote
 import ./rates
 import ./ratio
 import ./rounded
+import ./statement
 import ./total
 
 pub type Fraction = fraction.Fraction
@@ -30,6 +31,9 @@ pub type UnitsError = amount.UnitsError
 pub type Tender = currency.Tender
 pub type Rounded = rounded.Rounded
 pub type Total = total.Total
+
+pub type Statement = statement.Statement
+pub type WrongCurrency = statement.WrongCurrency
 
 pub type Quote = quote.Quote
 pub type InvalidQuote = quote.InvalidQuote

@@ -1,5 +1,5 @@
 // The one place where an amount is rounded.
-import big
+import big { Integer }
 import ./amount { Amount }
 import ./currency { Tender }
 import ./fraction
@@ -30,8 +30,18 @@ internal fn Rounded.of(
     and result.exchanges == exchanges
     and result.is_rounded(rounding, tender)
 
+  count = exact.value.rounded_steps(exact.currency.step(tender), rounding)
+  Rounded.paying(count, exact, tender, exchanges)
+}
+
+// Pays `count` smallest units, or coins for cash, which has to be less than one from `exact`.
+internal fn Rounded.paying(
+  count: Integer,
+  exact: Amount,
+  tender: Tender,
+  exchanges: [Exchange],
+) -> Rounded {
   step = exact.currency.step(tender)
-  count = exact.value.rounded_steps(step, rounding)
   spec steps = count.value()
   payable = step.mul(Ratio.from_integer(count))
   remainder = exact.value.sub(payable)

@@ -1,0 +1,96 @@
+import ./helpers { amount, chf, eur, payables, remainders, thb, usd }
+import ./quote { Quote }
+import ./rates { Rates }
+
+// Reads text such as "1.004 USD, 2 USD".
+fn rounded_amounts(text: Str) -> List<Rounded> {
+  text.split_text(", ").map(one => amount(one).round(:half_even))
+}
+
+fn trip_receipts(rounding: Round) -> List<Rounded> {
+  var monday = Rates(), tuesday = Rates()
+  monday.put(Quote.parse(eur, usd, buy: "1.08", sell: "1.10"))
+  tuesday.put(Quote.parse(eur, usd, buy: "1.09", sell: "1.11"))
+  tuesday.put(Quote.parse(eur, thb, buy: "38", sell: "39"))
+  [
+    monday.convert(amount("10.05 EUR"), usd, rounding),
+    tuesday.convert(amount("20.05 EUR"), usd, rounding),
+    tuesday.convert(amount("1000 THB"), usd, rounding, via: eur),
+    amount("5 USD").round(rounding),
+    monday.convert(amount("12.06 EUR"), usd, rounding),
+  ]
+}
+
+test "receipts from different days add up" {
+  report = Statement.of(trip_receipts(:half_even), usd, :half_even)
+  expect payables(report) == "10.85 USD + 21.85 USD + 27.95 USD + 5.00 USD + 13.03 USD = 78.68 USD"
+  expect remainders(report) == "0.004 + 0.0045 + -1/780 + 0 + -0.0052 = 787/390000"
+}
+
+test "a line shows its own exchanges, and the total shows them all" {
+  receipts = trip_receipts(:half_even)
+  report = Statement.of(receipts, usd, :half_even)
+  expect report.lines.map(line => line.exchanges.size) == [1, 1, 2, 0, 1]
+  for at, line in report.lines {
+    expect line.exact == receipts[at].exact and line.exchanges == receipts[at].exchanges
+  }
+
+  expect report.total.exchanges.map(exchange => "{exchange.given}")
+    == ["10.05 EUR", "20.05 EUR", "1000.00 THB", "1000/39 EUR", "12.06 EUR"]
+  expect report.total.quotes().map(quote => "{quote}")
+    == ["EUR/USD buy 1.08 sell 1.1", "EUR/USD buy 1.09 sell 1.11", "EUR/THB buy 38 sell 39"]
+}
+
+test "it doesn't matter how the results were rounded before" {
+  expect Statement.of(trip_receipts(each(Round.all)), usd, :half_even)
+    == Statement.of(trip_receipts(:half_even), usd, :half_even)
+}
+
+test "the way of rounding applies to the total alone, and a whole line doesn't move" {
+  results = rounded_amounts("1.004 USD, 2 USD, 3.007 USD, 4.002 USD")
+  expect payables(Statement.of(results, usd, :floor))
+    == "1.00 USD + 2.00 USD + 3.01 USD + 4.00 USD = 10.01 USD"
+  expect payables(Statement.of(results, usd, :ceiling))
+    == "1.01 USD + 2.00 USD + 3.01 USD + 4.00 USD = 10.02 USD"
+}
+
+test "in a tie, the earlier line goes away from zero" {
+  results = rounded_amounts("-0.005 USD, 0.005 USD, 0.005 USD")
+  even = Statement.of(results, usd, :half_even)
+  expect payables(even) == "-0.01 USD + 0.01 USD + 0.00 USD = 0.00 USD"
+  expect even.total.remainder == amount("0.005 USD")
+  expect payables(Statement.of(results, usd, :half_up))
+    == "-0.01 USD + 0.01 USD + 0.01 USD = 0.01 USD"
+}
+
+test "for cash, a line that's a whole number of units still goes to a coin" {
+  bill = Statement.of(rounded_amounts("1.02 CHF, 1.02 CHF, 1.05 CHF"), chf, :half_even, :cash)
+  expect payables(bill) == "1.05 CHF + 1.00 CHF + 1.05 CHF = 3.10 CHF"
+}
+
+test "totals and lines can go into another statement" {
+  receipts = trip_receipts(:half_even)
+  whole_trip = Statement.of(receipts, usd, :half_even)
+  days = [Statement.of(receipts[..2], usd, :up), Statement.of(receipts[2..], usd, :up)]
+  expect Statement.of(days.map(day => day.total), usd, :half_even).total == whole_trip.total
+  expect Statement.of(days[0].lines + days[1].lines, usd, :half_even) == whole_trip
+}
+
+test "a statement of nothing has a zero total" {
+  empty = Statement.of([], usd, each(Round.all))
+  expect empty.total == amount("0 USD").round(:half_even)
+  expect empty.lines.is_empty() and empty.total.quotes().is_empty()
+}
+
+test "the first line in another currency is refused, even if it's zero" {
+  refusal = WrongCurrency { index: 1, found: eur, expected: usd }
+  expect Statement.of(rounded_amounts("1 USD, 0 EUR, 5 JPY"), usd, :half_even) fails refusal
+  expect "{refusal}" == "line 2 is in EUR, but the statement is in USD"
+}
+
+test "another declaration of the same code is another currency" {
+  fine = Currency("USD", "0.001")
+  refusal = WrongCurrency { index: 0, found: usd, expected: fine }
+  expect Statement.of(rounded_amounts("1 USD"), fine, :half_even) fails refusal
+  expect "{refusal}" == "line 1 is in a USD that was declared with other units than the statement's"
+}
