@@ -1,0 +1,89 @@
+// Compares statements with a model that's written from the ticket's words. It tries every choice of
+// payable figures, and has its own arithmetic.
+import money { Amount, Currency, Ratio, Statement, Tender }
+
+// The model counts in parts of a unit or coin, and there are few of them so that lines often tie.
+type Parts = Int where -15 <= it <= 15
+type PartsInStep = Int where 1 <= it <= 6
+
+fn francs() -> Currency { Currency("CHF", "0.01", cash_unit: "0.05") }
+
+fn in_francs(parts: Int, parts_in_step: Int, tender: Tender) -> Amount {
+  steps_in_one = if tender is :cash { 20 } else { 100 }
+  Amount { value: Ratio(parts, parts_in_step * steps_in_one), currency: francs() }
+}
+
+// Every way to pay each line at the multiple of `step` just below or just above it.
+fn choices(exact: [Int], step: Int) -> List<List<Int>> {
+  var all: List<List<Int>> = [[]]
+  for parts in exact {
+    var longer = List<List<Int>>()
+    for paid in parts - step + 1..parts + step {
+      if paid % step == 0 { longer.extend(all.map(choice => choice + [paid])) }
+    }
+
+    all = longer
+  }
+
+  all
+}
+
+fn best_choice(exact: [Int], step: Int, total: Int) -> List<Int> {
+  adding_up = choices(exact, step).filter(choice => choice.sum() == total)
+  adding_up.min_by(choice => {
+    var moved = 0
+    for at, paid in choice { moved += (exact[at] - paid).abs() }
+    (moved, choice.map(paid => -paid.abs()))
+  }) else panic("some choice adds up")
+}
+
+fn statement_of(exact: [Int], step: Int, rounding: Round, tender: Tender) -> Statement {
+  results = exact.map(parts => in_francs(parts, step, tender).round(:up))
+  Statement.of(results, francs(), rounding, tender)
+}
+
+fn expect_best(statement: Statement, exact: [Int], step: Int, rounding: Round, tender: Tender) {
+  total = step * (exact.sum().mul_div(1, step, rounding) else panic("that's small"))
+  expect statement.total.payable == in_francs(total, step, tender)
+  expect statement.total.remainder == in_francs(exact.sum() - total, step, tender)
+  expect statement.lines.size == exact.size
+  for at, paid in best_choice(exact, step, total) {
+    expect statement.lines[at].payable == in_francs(paid, step, tender)
+    expect statement.lines[at].remainder == in_francs(exact[at] - paid, step, tender)
+  }
+}
+
+test "a statement is the best of all choices" (
+  lines: List<Parts>,
+  step: PartsInStep,
+  rounding: Round,
+  tender: Tender,
+) {
+  exact = lines.first_items(9).map(parts => Int(parts))
+  expect_best(statement_of(exact, step, rounding, tender), exact, step, rounding, tender)
+}
+
+test "every tie among five lines of either sign is settled as the model does" {
+  (step, rounding) = (each(2, 3), each(Round.floor, Round.ceiling))
+  var exact = List<Int>()
+  for _ in 0..5 { exact.push(each(1, 2, -1)) }
+  expect_best(statement_of(exact, step, rounding, :account), exact, step, rounding, :account)
+}
+
+table mirrored(rounding: Round) -> Round {
+  :floor   => :ceiling
+  :ceiling => :floor
+  else     => rounding
+}
+
+test "a full refund undoes each line" (
+  lines: List<Parts>,
+  step: PartsInStep,
+  rounding: Round,
+  tender: Tender,
+) {
+  charge = statement_of(lines.map(parts => Int(parts)), step, rounding, tender)
+  refund = statement_of(lines.map(parts => -Int(parts)), step, mirrored(rounding), tender)
+  expect (refund.lines + [refund.total]).map(line => (line.payable, line.remainder))
+    == (charge.lines + [charge.total]).map(line => (line.payable.neg(), line.remainder.neg()))
+}
