@@ -3,6 +3,8 @@ import ./currency { Currency, Tender }
 import ./fraction { Fraction, whole, written_value }
 import ./ratio { NotANumber, Ratio }
 import ./rounded { Rounded }
+import ./statement { Statement }
+import ./weights { InvalidWeights, checked_sum }
 
 // `value` counts the currency's main unit, such as dollars. It may fall between two smallest units,
 // as a third of a dollar does.
@@ -123,6 +125,13 @@ pub fn Amount.round(self, rounding: Round, tender: Tender = :account) -> Rounded
   claim result.exact == self and result.is_rounded(rounding, tender) and result.exchanges.is_empty()
 
   Rounded.of(self, rounding, tender, [])
+}
+
+// Returns the statement of this amount's shares, one for each weight. A share is exactly the amount
+// times its weight, divided by the sum of the weights.
+pub fn Amount.split(self, weights: [Ratio], rounding: Round, tender: Tender = :account) -> Statement
+    fails InvalidWeights {
+  Statement.of_shares(self, weights, checked_sum(weights), rounding, tender)
 }
 
 // Returns -1, 0 or 1 as this amount is less than, equal to or greater than `other`.

@@ -14,6 +14,7 @@ import ./ratio
 import ./rounded
 import ./statement
 import ./total
+import ./weights
 
 pub type Fraction = fraction.Fraction
 
@@ -34,6 +35,7 @@ pub type Total = total.Total
 
 pub type Statement = statement.Statement
 pub type WrongCurrency = statement.WrongCurrency
+pub type InvalidWeights = weights.InvalidWeights
 
 pub type Quote = quote.Quote
 pub type InvalidQuote = quote.InvalidQuote

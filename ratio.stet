@@ -113,6 +113,12 @@ pub fn Ratio.add(self, other: Ratio) -> Ratio {
   Ratio { numerator: sum.numerator, denominator: sum.denominator.mul(own_rest).mul(other_rest) }
 }
 
+internal fn Ratio.sum(terms: [Ratio]) -> Ratio {
+  var sum = Ratio.from_int(0)
+  for term in terms { sum = sum.add(term) }
+  sum
+}
+
 pub fn Ratio.sub(self, other: Ratio) -> Ratio {
   claim result.fraction().is_worth(@fraction().minus(other.fraction()))
 

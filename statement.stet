@@ -35,8 +35,7 @@ pub fn Statement.of(
     fail WrongCurrency { index, found: results[index].exact.currency, expected: currency }
   }
 
-  var sum = Ratio.from_int(0)
-  for given in results { sum = sum.add(given.exact.value) }
+  sum = Ratio.sum(results.map(given => given.exact.value))
   exchanges = results.flat_map(given => given.exchanges)
   total = Rounded.of(Amount { value: sum, currency }, rounding, tender, exchanges)
 
@@ -52,4 +51,20 @@ pub fn Statement.of(
   }
 
   Statement { total, lines }
+}
+
+// Returns the statement of the amount's exact shares. `sum` is what `checked_sum` gave for the
+// weights.
+internal fn Statement.of_shares(
+  amount: Amount,
+  weights: [Ratio],
+  sum: Ratio,
+  rounding: Round,
+  tender: Tender,
+) -> Statement {
+  for_weight_one = amount.scale(sum.inverse())
+  shares = weights.map(weight => for_weight_one.scale(weight).round(rounding, tender))
+  Statement.of(shares, amount.currency, rounding, tender) catch _ {
+    panic("a share is in its amount's currency")
+  }
 }

@@ -6,6 +6,8 @@ import ./currency { Currency, Tender }
 import ./fraction { Fraction, whole }
 import ./ratio { Ratio }
 import ./rounded { Rounded }
+import ./statement { Statement }
+import ./weights { InvalidWeights, checked_sum }
 
 // Each currency has its own figure. One that comes to zero is dropped, so `==` compares values.
 pub type Total { figures: Map<Currency, Ratio> }
@@ -200,4 +202,16 @@ pub fn Total.round(self, rounding: Round, tender: Tender = :account) -> List<Rou
   var rounded = List<Rounded>()
   for part in @parts() { rounded.push(part.round(rounding, tender)) }
   rounded
+}
+
+// Splits each part in its own currency, in the order of `parts`. Bad weights are refused even if
+// there are no parts.
+pub fn Total.split(
+  self,
+  weights: [Ratio],
+  rounding: Round,
+  tender: Tender = :account,
+) -> List<Statement> fails InvalidWeights {
+  sum = checked_sum(weights)
+  @parts().map(part => Statement.of_shares(part, weights, sum, rounding, tender))
 }

@@ -1,6 +1,6 @@
-// Compares statements with a model that's written from the ticket's words. It tries every choice of
-// payable figures, and has its own arithmetic.
-import money { Amount, Currency, Ratio, Statement, Tender }
+// Compares statements and splits with a model that's written from the ticket's words. It tries
+// every choice of payable figures, and has its own arithmetic.
+import money { Amount, Currency, InvalidWeights, Ratio, Statement, Tender }
 
 // The model counts in parts of a unit or coin, and there are few of them so that lines often tie.
 type Parts = Int where -15 <= it <= 15
@@ -68,6 +68,34 @@ test "every tie among five lines of either sign is settled as the model does" {
   var exact = List<Int>()
   for _ in 0..5 { exact.push(each(1, 2, -1)) }
   expect_best(statement_of(exact, step, rounding, :account), exact, step, rounding, :account)
+}
+
+type Thirds = Int where 0 <= it <= 4
+
+test "a split is the best of all choices for its exact shares" (
+  parts: i16,
+  step: PartsInStep,
+  drawn: List<Thirds>,
+  rounding: Round,
+  tender: Tender,
+) {
+  thirds = drawn.first_items(9).map(weight => Int(weight))
+  weights = thirds.map(weight => Ratio(weight, 3))
+  amount = in_francs(parts, step, tender)
+  if thirds.sum() == 0 {
+    refusal: InvalidWeights = if thirds.is_empty() { :empty } else { :all_zero }
+    expect amount.split(weights, rounding, tender) fails refusal
+    return
+  }
+
+  shares = thirds.map(weight => weight * parts)
+  expect_best(
+    amount.split(weights, rounding, tender),
+    shares,
+    step * thirds.sum(),
+    rounding,
+    tender,
+  )
 }
 
 table mirrored(rounding: Round) -> Round {

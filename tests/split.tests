@@ -1,0 +1,59 @@
+import money { InvalidWeights, Ratio, Statement, Total }
+import ../helpers { amount, payables, remainders, usd }
+
+// Reads text such as "1:0.5:1/3".
+fn by(weights: Str) -> List<Ratio> { weights.split(':').map(weight => Ratio.parse(weight)) }
+
+test "the first of equal shares takes the odd cent, and gives it back in a refund" {
+  thirds = amount("100 USD").split(by("1:1:1"), :half_even)
+  expect payables(thirds) == "33.34 USD + 33.33 USD + 33.33 USD = 100.00 USD"
+  expect remainders(thirds) == "-1/150 + 1/300 + 1/300 = 0"
+  expect payables(amount("-100 USD").split(by("1:1:1"), :half_even))
+    == "-33.34 USD + -33.33 USD + -33.33 USD = -100.00 USD"
+}
+
+test "a split in cash pays whole coins, and nothing for a weight of zero" {
+  shares = amount("100.02 CHF").split(by("1:0:1:1"), :half_up, :cash)
+  expect payables(shares) == "33.35 CHF + 0.00 CHF + 33.35 CHF + 33.30 CHF = 100.00 CHF"
+  expect remainders(shares) == "-0.01 + 0 + -0.01 + 0.04 = 0.02"
+}
+
+test "a split is the statement of its exact shares" {
+  rounding = each(Round.all)
+  shares =
+    ["2001/1400 USD", "2001/700 USD", "2001/350 USD"].map(share => amount(share).round(:down))
+  expect amount("10.005 USD").split(by("1:2:4"), rounding) == Statement.of(shares, usd, rounding)
+}
+
+test "zero splits into zeros" {
+  expect payables(amount("0 USD").split(by("1:2"), :half_even)) == "0.00 USD + 0.00 USD = 0.00 USD"
+}
+
+test "a total is split part by part, in its usual order" {
+  weights = by("0.5:1/3:1/6")
+  total = Total.of([amount("1000 JPY"), amount("10 EUR")])
+  expect total.split(weights, :half_even).map(payables)
+    == ["5.00 EUR + 3.33 EUR + 1.67 EUR = 10.00 EUR", "500 JPY + 333 JPY + 167 JPY = 1000 JPY"]
+
+  expect Total().split(weights, :half_even).is_empty()
+}
+
+test "each part of a total is split in the way named, and in its own coins" {
+  total = Total.of([amount("1.01 CHF"), amount("2.1 JPY")])
+  expect total.split(by("1:1"), :ceiling, :cash).map(payables)
+    == ["0.55 CHF + 0.50 CHF = 1.05 CHF", "2 JPY + 1 JPY = 3 JPY"]
+}
+
+test "bad weights are refused, even for an empty total" {
+  (weights, refusal, message) = each(
+    (List<Ratio>(), InvalidWeights.empty, "a split needs at least one weight"),
+    (by("0:0"), InvalidWeights.all_zero, "a split's weights can't all be zero"),
+    (by("1:-1:-2"), InvalidWeights.negative(1), "weight 2 is negative"),
+    (by("0:1:-1"), InvalidWeights.negative(2), "weight 3 is negative"),
+    (by("-1/3:5"), InvalidWeights.negative(0), "weight 1 is negative"),
+  )
+  expect amount("10 USD").split(weights, :half_even) fails refusal
+  expect Total.of([amount("10 USD")]).split(weights, :half_even) fails refusal
+  expect Total().split(weights, :half_even) fails refusal
+  expect "{refusal}" == message
+}
