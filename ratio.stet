@@ -113,10 +113,27 @@ pub fn Ratio.add(self, other: Ratio) -> Ratio {
   Ratio { numerator: sum.numerator, denominator: sum.denominator.mul(own_rest).mul(other_rest) }
 }
 
+// Adds up many numbers, far faster than by `add` if their sum's denominator is long.
 internal fn Ratio.sum(terms: [Ratio]) -> Ratio {
-  var sum = Ratio.from_int(0)
-  for term in terms { sum = sum.add(term) }
-  sum
+  (numerator, denominator) = unreduced_sum(terms)
+  reduce(numerator, denominator)
+}
+
+// Returns the sum over the least common denominator. Adding halves keeps most of the work on short
+// numbers, and not reducing them spares each addition a slow gcd.
+fn unreduced_sum(terms: [Ratio]) -> (Integer, Integer) {
+  claim terminates
+
+  if terms.is_empty() { return (Integer.from_int(0), Integer.from_int(1)) }
+  if terms is [only] { return (only.numerator, only.denominator) }
+
+  half = terms.size / 2
+  (left_top, left_bottom) = unreduced_sum(terms[..half])
+  (right_top, right_bottom) = unreduced_sum(terms[half..])
+  shared = gcd(left_bottom, right_bottom)
+  left_rest = divide_out(left_bottom, shared)
+  right_rest = divide_out(right_bottom, shared)
+  (left_top.mul(right_rest).add(right_top.mul(left_rest)), left_bottom.mul(right_rest))
 }
 
 pub fn Ratio.sub(self, other: Ratio) -> Ratio {

@@ -1,4 +1,6 @@
 import decimal
+import random
+import ./helpers { long_integer }
 
 test "a ratio is kept in lowest terms, with its sign on top" {
   expect Ratio(6, -4) == Ratio(-3, 2)
@@ -137,4 +139,17 @@ test "every small sum and product is in lowest terms" {
 
 fn is_in_lowest_terms(number: Ratio) -> Bool {
   number.numerator.magnitude.gcd(number.denominator.magnitude).to_u64() == 1
+}
+
+test "a sum of many long numbers is what adding them one by one gives" (seed: u64) {
+  var rng = random.new(seed), terms = List<Ratio>(), expected = Ratio(0, 1)
+  shared = Ratio.from_integer(long_integer(edit rng))
+  for _ in 0..rng.below(8) {
+    bottom = Ratio.from_integer(long_integer(edit rng)).mul(shared)
+    term = Ratio.from_integer(long_integer(edit rng)).div(bottom)
+    expected = expected.add(term)
+    terms.push(term)
+  }
+
+  expect Ratio.sum(terms) == expected
 }

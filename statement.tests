@@ -63,6 +63,13 @@ test "in a tie, the earlier line goes away from zero" {
     == "-0.01 USD + 0.01 USD + 0.01 USD = 0.01 USD"
 }
 
+test "lines that differ only far past the point don't tie" {
+  zeros = "0".repeat(each(1, 30, 300))
+  results = rounded_amounts("0.004 USD, 0.004{zeros}1 USD, 0.004 USD")
+  expect payables(Statement.of(results, usd, :half_even))
+    == "0.00 USD + 0.01 USD + 0.00 USD = 0.01 USD"
+}
+
 test "for cash, a line that's a whole number of units still goes to a coin" {
   bill = Statement.of(rounded_amounts("1.02 CHF, 1.02 CHF, 1.05 CHF"), chf, :half_even, :cash)
   expect payables(bill) == "1.05 CHF + 1.00 CHF + 1.05 CHF = 3.10 CHF"
