@@ -5,7 +5,7 @@ A Stet package for sums in several currencies. Amounts stay exact, at any size, 
 Add it with `stet add DIR shop/money`, where DIR is this folder and `shop` is any scope that you like.
 
 ```stet
-import shop/money { Amount, Currency, Quote, Rates, Ratio, Total }
+import shop/money { Amount, Currency, Quote, Rates, Ratio, Statement, Total }
 
 fn main() {
   usd = Currency("USD", "0.01")
@@ -27,6 +27,16 @@ fn main() {
   Console.print("{total}")  // 33.35 CHF + 12.50 EUR
   refund = rates.convert_total(total, usd, :half_even, via: eur)
   Console.print("{refund.payable.to_units()} cents")  // 5102 cents
+
+  // A statement's lines add up to its total. Rounded alone, each of these would be 10.85.
+  taxi = rates.convert(Amount.parse("10.05", eur), usd, :half_even)
+  report = Statement.of([taxi, taxi], usd, :half_even)
+  Console.print("{report.lines.map(line => line.payable)}")  // [10.86 USD, 10.85 USD]
+  Console.print("{report.total.payable}")  // 21.71 USD
+
+  // A split is the statement of an amount's shares.
+  discount = Amount.parse("10", usd).split([Ratio(1, 1), Ratio(2, 1)], :half_even)
+  Console.print("{discount.lines.map(line => line.payable)}")  // [3.33 USD, 6.67 USD]
 }
 ```
 
@@ -38,15 +48,18 @@ demo/main.stet is an expense report to start from. Build it with `stet build dem
 |-|-|-|
 | `Ratio` | An exact fraction | `Ratio(1, 3)`, `parse("0.0825")`, `add`, `sub`, `mul`, `div`, `neg`, `compare`, `sign` |
 | `Currency` | A code, a smallest unit and a smallest coin | `Currency(code, unit, cash_unit)` |
-| `Amount` | An exact `value` in one `currency` | `parse`, `from_units`, `to_units`, `add`, `sub`, `neg`, `scale`, `compare`, `round` |
-| `Total` | A figure for each currency | `Total()`, `of`, `get`, `parts`, `is_zero`, `scale`, `round`, and in place `add`, `sub`, `add_total` |
+| `Amount` | An exact `value` in one `currency` | `parse`, `from_units`, `to_units`, `add`, `sub`, `neg`, `scale`, `compare`, `round`, `split` |
+| `Total` | A figure for each currency | `Total()`, `of`, `get`, `parts`, `is_zero`, `scale`, `round`, `split`, and in place `add`, `sub`, `add_total` |
 | `Quote` | A dealer's two rates for a pair | `Quote(base, counter, buy, sell)`, `parse`, `exchange` |
 | `Rates` | The latest quote for each pair | `Rates()`, `put`, `get`, `remove`, `convert`, `convert_total` |
 | `Rounded` | What `round` and each conversion return | `payable`, `remainder`, `exact`, `exchanges`, `quotes()` |
+| `Statement` | A `total`, and `lines` that add up to it, each a `Rounded` | `Statement.of(results, currency, rounding)` |
 
 - **Rounding.** You always name the way: `:half_even`, `:half_up`, `:half_down`, `:up` (away from zero), `:down`, `:ceiling` or `:floor`. Pass `:cash` after it to round to the smallest coin. To carry on without a rounding, use a result's `exact`.
 - **Sides.** In a quote for EUR/USD, `buy` is the dollars that the dealer pays for a euro, and `sell` is the dollars that it charges for one. So euros become dollars by multiplying by `buy`, and dollars become euros by dividing by `sell`. If you have one rate, give it twice.
 - **Routes.** A conversion is direct, or goes through the currency that you name with `via`. It never looks for another way, and fails with `NoQuote`. Neither a middle currency nor the parts of a converted total are rounded.
+- **Statements.** The results may come from any boards, or from other statements, and only their exact amounts and exchanges count. The way of rounding applies to the total alone, so even with `:floor` a line can go up. Each line goes to the unit or coin just below or just above its exact amount, so that the lines add up and move least in all. In a tie, the earlier line goes away from zero. A result in another currency fails with `WrongCurrency`.
+- **Splits.** Weights are ratios, and needn't sum to one. `Total.split` gives one statement for each part, with no quote. A split fails with `InvalidWeights`: `:empty`, `:negative(index)` or `:all_zero`. The index in a refusal counts from 0, and its message counts from 1. Shares are exact, so each is about as long as the sum of the weights, and thousands of different denominators among those cost time and memory.
 - **Refunds.** A negative amount is a refund. It uses the same side of a quote as its charge, and so cancels it exactly.
 - **Declare each currency once.** Two declarations of one code that differ in a unit or a coin are two currencies. They print alike and can't share quotes, so a refusal can read "there's no quote between EUR and USD" while the board has a EUR/USD quote.
 - **Text.** Numbers are read and printed as `-12.50` or `1/3`, with no separators or exponents. To save a remainder, save the text of its `value`. There's no limit on digits, and the time grows with their square, so limit the length of text from strangers.

@@ -1,5 +1,5 @@
 // An expense report for a trip. The receipts are in three currencies, and are paid back in dollars.
-import money { Amount, Currency, NoQuote, Quote, Rates, Ratio, Rounded, Total }
+import money { Amount, Currency, NoQuote, Quote, Rates, Ratio, Rounded, Statement, Total }
 
 fn print_result(title: Str, result: Rounded) {
   Console.print("{title}: {result.payable}, remainder {result.remainder}")
@@ -33,4 +33,15 @@ fn main() {
   }
 
   print_result("Through euros", rates.convert_total(receipts, usd, :half_even, via: eur))
+
+  // Rounded one by one, these lines would come to a cent less than their total.
+  in_dollars = receipts.parts().map(part => rates.convert(part, usd, :half_even, via: eur))
+  report = Statement.of(in_dollars, usd, :half_even)
+  Console.print("Line by line:")
+  for at, part in receipts.parts() {
+    line = report.lines[at]
+    Console.print("  {part}: {line.payable}, remainder {line.remainder}")
+  }
+
+  Console.print("  Total: {report.total.payable}, remainder {report.total.remainder}")
 }
