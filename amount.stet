@@ -4,7 +4,7 @@ import ./fraction { Fraction, whole, written_value }
 import ./ratio { NotANumber, Ratio }
 import ./rounded { Rounded }
 import ./statement { Statement }
-import ./weights { InvalidWeights, checked_sum }
+import ./weights { InvalidWeights, checked_sum, fault_of }
 
 // `value` counts the currency's main unit, such as dollars. It may fall between two smallest units,
 // as a third of a dollar does.
@@ -12,6 +12,11 @@ pub data Amount { value: Ratio, currency: Currency }
 
 // The amount's value, for use in claims.
 pub spec fn Amount.fraction(self) -> Fraction { @value.fraction() }
+
+// The same, counted in smallest units, or in coins for cash.
+pub spec fn Amount.in_steps(self, tender: Tender) -> Fraction {
+  @fraction().times(@currency.step(tender).fraction().inverse())
+}
 
 pub Amount is Shown {
   // Prints the exact value, as in "5.00 USD", "0.004 USD" or "1/3 USD".
@@ -131,6 +136,12 @@ pub fn Amount.round(self, rounding: Round, tender: Tender = :account) -> Rounded
 // times its weight, divided by the sum of the weights.
 pub fn Amount.split(self, weights: [Ratio], rounding: Round, tender: Tender = :account) -> Statement
     fails InvalidWeights {
+  claim succeeds == (fault_of(weights) is none)
+  claim if fails InvalidWeights(reason) { fault_of(weights) == reason }
+  claim if succeeds {
+    result.splits(self, weights) and result.is_rounded(rounding, tender)
+  }
+
   Statement.of_shares(self, weights, checked_sum(weights), rounding, tender)
 }
 

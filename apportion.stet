@@ -1,5 +1,8 @@
 // Rounds each of many numbers down or up to a whole number, so that they reach a given sum.
+part proofs/apportion
+
 import big { Integer }
+import ./fraction { Fraction, sum_of, whole }
 import ./ratio { Ratio }
 
 // A number that isn't whole, and so may go either way.
@@ -17,27 +20,70 @@ fn Candidate.new(at: Size, gap: Ratio, is_negative: Bool) -> Candidate {
 
 const last_bit: Ratio = Ratio.from_integer(Integer.from_int(1).shl(64)).inverse()
 
-// Returns the whole numbers that add up to `target` and are nearest to `values` in all. `target`
-// has to be less than one from the values' sum.
-internal fn apportion(values: [Ratio], target: Integer) -> List<Integer> {
-  var counts = List<Integer>(), candidates = List<Candidate>(), missing = copy target
-  for at, value in values {
-    below = value.rounded_steps(Ratio.from_int(1), :floor)
-    gap = value.sub(Ratio.from_integer(below))
-    if gap.sign() != 0 { candidates.push(Candidate(at, gap, value.sign() < 0)) }
+// Returns a whole number of `step` for each value, so that they add up to `target` and are nearest
+// to the values in all.
+internal fn apportion(values: [Ratio], step: Ratio, target: Integer) -> List<Integer> {
+  spec exact = in_steps(values, step)
 
+  proved require step.sign() > 0 and sum_of(exact).is_near(target.value())
+
+  claim result.size == values.size and result.sum(count => count.value()) == target.value()
+  claim every at, count in result { exact[at].is_near(count.value()) }
+
+  var counts = List<Integer>(), candidates = List<Candidate>(), missing = copy target
+  steps_in_one = step.inverse()
+  for at, value in values {
+    invariant counts.size == at and every i, count in counts { count.value() == exact[i].floor() }
+    invariant missing.value() == target.value() - counts.sum(count => count.value())
+    invariant is_in_reach(sum_of(exact[..at]), target.value() - missing.value(), candidates.size)
+    invariant every candidate in candidates { candidate.at < at and candidate.stands_for(exact) }
+    invariant candidates.all_distinct(candidate => candidate.at)
+
+    below = value.rounded_steps(step, :floor)
+    steps = value.mul(steps_in_one)
+    gap = steps.sub(Ratio.from_integer(below))
+    proof floor_and_gap(exact[at], below.value(), steps.fraction(), gap.fraction())
+    proof reach_step(
+      sum_of(exact[..at]),
+      exact[at],
+      target.value() - missing.value(),
+      candidates.size,
+    )
+    if gap.sign() != 0 { candidates.push(Candidate(at, gap, value.sign() < 0)) }
     missing = missing.sub(below)
     counts.push(below)
   }
 
-  candidates.sort_with((a, b) => a.goes_up_before(b))
-  for candidate in candidates {
+  proof within_reach(
+    sum_of(exact),
+    target.value() - missing.value(),
+    candidates.size,
+    target.value(),
+  )
+  spec raised = missing.value()
+  ranked = rank(candidates)
+  for place, candidate in ranked {
+    invariant counts.size == values.size and missing.value() == max(raised - place, 0)
+    invariant missing.value() == target.value() - counts.sum(count => count.value())
+    invariant every i, count in counts {
+      count.value()
+        == exact[i].floor()
+          + (if ranked[..min(place, raised)].any(first => first.at == i) { 1 } else { 0 })
+    }
+
     if missing.is_zero() { break }
     counts[candidate.at] = counts[candidate.at].add_int(1)
     missing = missing.sub_int(1)
   }
 
   counts
+}
+
+fn rank(take candidates: List<Candidate>) -> List<Candidate> {
+  claim is_permutation(result, old candidates)
+
+  candidates.sort_with((a, b) => a.goes_up_before(b))
+  candidates
 }
 
 // The number with the larger gap goes up first, since it's nearer to the whole number above. In a
@@ -47,4 +93,9 @@ fn Candidate.goes_up_before(self, other: Candidate) -> Bool {
   if by_rough_gap != 0 { return by_rough_gap > 0 }
   if @gap != other.gap { return @gap.compare(other.gap) > 0 }
   if @at < other.at { not @is_negative } else { other.at < @at and other.is_negative }
+}
+
+// How many of `step` make each value, for use in claims.
+internal spec fn in_steps(values: [Ratio], step: Ratio) -> [Fraction] {
+  values.map(value => value.fraction().times(step.fraction().inverse()))
 }

@@ -62,6 +62,30 @@ pub spec fn Fraction.inverse(self) -> Fraction {
   }
 }
 
+pub spec fn sum_of(terms: [Fraction]) -> Fraction {
+  claim if every term in terms { term.bottom > 0 } { result.bottom > 0 }
+
+  last = terms.last() else return whole(0)
+  sum_of(terms[..terms.size - 1]).plus(last)
+}
+
+// Whether `count` is less than one from this fraction. If it's whole, only its own value is.
+pub spec fn Fraction.is_near(self, count: Int) -> Bool { (count * @bottom - @top).abs() < @bottom }
+
+// The largest whole number that isn't above this fraction.
+pub spec fn Fraction.floor(self) -> Int {
+  opaque
+
+  claim if @bottom > 0 { result * @bottom <= @top < result * @bottom + @bottom }
+
+  if @bottom > 0 { @top.floor_div(@bottom) } else { 0 }
+}
+
+// How far this fraction is above its floor.
+pub spec fn Fraction.gap(self) -> Fraction {
+  Fraction { top: @top - @floor() * @bottom, bottom: @bottom }
+}
+
 // The number that text such as "-12.50" or "+1/3" stands for, or none if it isn't one.
 pub spec fn written_value(text: [u8]) -> Fraction? {
   claim if result is some(value) { value.bottom > 0 }

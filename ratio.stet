@@ -4,7 +4,9 @@ part proofs/ratio
 import big { Integer, Nat }
 import system
 import ./divisors { are_coprime, gcd, gcd_of }
-import ./fraction { Fraction, are_digits, decimal_value, unsigned_value, whole, written_value }
+import ./fraction {
+  Fraction, are_digits, decimal_value, sum_of, unsigned_value, whole, written_value,
+}
 
 // A Ratio is kept in lowest terms, so `==` compares values.
 pub type Ratio { pub readonly numerator: Integer, pub readonly denominator: Integer }
@@ -23,6 +25,8 @@ pub DivisionByZero is Shown {
 pub spec fn Ratio.fraction(self) -> Fraction {
   Fraction { top: @numerator.value(), bottom: @denominator.value() }
 }
+
+pub spec fn fractions(ratios: [Ratio]) -> [Fraction] { ratios.map(ratio => ratio.fraction()) }
 
 // Two ratios are `==` exactly when they stand for the same number.
 pub proof fn Ratio.equals_by_value(self, other: Ratio) {
@@ -115,13 +119,19 @@ pub fn Ratio.add(self, other: Ratio) -> Ratio {
 
 // Adds up many numbers, far faster than by `add` if their sum's denominator is long.
 internal fn Ratio.sum(terms: [Ratio]) -> Ratio {
+  claim result.fraction().is_worth(sum_of(fractions(terms)))
+
   (numerator, denominator) = unreduced_sum(terms)
-  reduce(numerator, denominator)
+  sum = reduce(numerator, denominator)
+  proof fraction.worth_chain(sum.fraction(), over(numerator, denominator), sum_of(fractions(terms)))
+  sum
 }
 
 // Returns the sum over the least common denominator. Adding halves keeps most of the work on short
 // numbers, and not reducing them spares each addition a slow gcd.
+// allow(deep-input): each level halves the list.
 fn unreduced_sum(terms: [Ratio]) -> (Integer, Integer) {
+  claim over(result.0, result.1).is_worth(sum_of(fractions(terms)))
   claim terminates
 
   if terms.is_empty() { return (Integer.from_int(0), Integer.from_int(1)) }
@@ -131,9 +141,37 @@ fn unreduced_sum(terms: [Ratio]) -> (Integer, Integer) {
   (left_top, left_bottom) = unreduced_sum(terms[..half])
   (right_top, right_bottom) = unreduced_sum(terms[half..])
   shared = gcd(left_bottom, right_bottom)
+  proof divisors.gcd_divides(left_bottom.value(), right_bottom.value())
   left_rest = divide_out(left_bottom, shared)
   right_rest = divide_out(right_bottom, shared)
-  (left_top.mul(right_rest).add(right_top.mul(left_rest)), left_bottom.mul(right_rest))
+  top = left_top.mul(right_rest).add(right_top.mul(left_rest))
+  bottom = left_bottom.mul(right_rest)
+
+  spec (left, right) = (over(left_top, left_bottom), over(right_top, right_bottom))
+  proof fraction.shared_bottom(
+    left,
+    right,
+    shared.value(),
+    left_rest.value(),
+    right_rest.value(),
+    over(top, shared),
+  )
+  prove over(top, bottom).is_worth(left.plus(right))
+  proof fraction.sum_of_parts(fractions(terms), half)
+  prove fractions(terms)[..half] == fractions(terms[..half])
+  prove fractions(terms)[half..] == fractions(terms[half..])
+  proof fraction.sum_step(
+    over(top, bottom),
+    left,
+    right,
+    sum_of(fractions(terms[..half])),
+    sum_of(fractions(terms[half..])),
+  )
+  (top, bottom)
+}
+
+spec fn over(top: Integer, bottom: Integer) -> Fraction {
+  Fraction { top: top.value(), bottom: bottom.value() }
 }
 
 pub fn Ratio.sub(self, other: Ratio) -> Ratio {

@@ -41,6 +41,11 @@ internal fn Rounded.paying(
   tender: Tender,
   exchanges: [Exchange],
 ) -> Rounded {
+  proved require exact.in_steps(tender).is_near(count.value())
+
+  claim result.exact == exact and result.exchanges == exchanges and result.is_payable(tender)
+  claim result.paid_steps(tender) == count.value()
+
   step = exact.currency.step(tender)
   spec steps = count.value()
   payable = step.mul(Ratio.from_integer(count))
@@ -102,4 +107,19 @@ pub spec fn Rounded.is_rounded(self, rounding: Round, tender: Tender) -> Bool {
     and big.is_rounded_quotient(payable.steps(step), in_steps.top, in_steps.bottom, rounding)
     and @remainder.fraction().is_below(step)
     and @remainder.fraction().negated().is_below(step)
+}
+
+// Whether the payable amount is a whole number of units, or of coins for cash, and is less than one
+// of those from the exact amount.
+pub spec fn Rounded.is_payable(self, tender: Tender) -> Bool {
+  currency = @exact.currency
+  step = (if tender is :cash { currency.cash_unit } else { currency.unit }).fraction()
+  @payable.fraction().is_multiple_of(step)
+    and @remainder.fraction().is_below(step)
+    and @remainder.fraction().negated().is_below(step)
+}
+
+// How many units are paid, or how many coins for cash.
+pub spec fn Rounded.paid_steps(self, tender: Tender) -> Int {
+  @payable.fraction().steps(@exact.currency.step(tender).fraction())
 }

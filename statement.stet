@@ -1,12 +1,18 @@
 // A total, and lines that add up to it.
+part proofs/statement
+
 import ./amount { Amount }
-import ./apportion { apportion }
+import ./apportion { apportion, in_steps }
 import ./currency { Currency, Tender }
-import ./quote { Exchange }
-import ./ratio { Ratio }
+import ./fraction { Fraction, sum_of, whole }
+import ./ratio { Ratio, fractions }
 import ./rounded { Rounded }
 
 pub type Statement { pub readonly total: Rounded, pub readonly lines: List<Rounded> }
+  claim every line in @lines { line.exact.currency == @total.exact.currency }
+  claim @total.exact.fraction().is_worth(sum_of(@lines.map(line => line.exact.fraction())))
+  claim @total.payable.fraction().is_worth(sum_of(@lines.map(line => line.payable.fraction())))
+  claim @total.remainder.fraction().is_worth(sum_of(@lines.map(line => line.remainder.fraction())))
 
 pub Statement is Equal
 
@@ -31,25 +37,56 @@ pub fn Statement.of(
   rounding: Round,
   tender: Tender = :account,
 ) -> Statement fails WrongCurrency {
+  claim succeeds == every given in results { given.exact.currency == currency }
+  claim if fails WrongCurrency(wrong) {
+    wrong.index < results.size
+      and wrong.found == results[wrong.index].exact.currency
+      and wrong.expected == currency
+      and wrong.found != currency
+      and every given in results[..wrong.index] { given.exact.currency == currency }
+  }
+
+  claim if succeeds {
+    result.lines.size == results.size and every at, line in result.lines {
+      line.exact == results[at].exact and line.exchanges == results[at].exchanges
+    }
+  }
+
+  claim if succeeds {
+    result.total.exchanges == results.flat_map(given => given.exchanges)
+  }
+
+  claim if succeeds {
+    result.total.exact.currency == currency and result.is_rounded(rounding, tender)
+  }
+
   if results.find_where(given => given.exact.currency != currency) is some(index) {
     fail WrongCurrency { index, found: results[index].exact.currency, expected: currency }
   }
 
-  sum = Ratio.sum(results.map(given => given.exact.value))
-  exchanges = results.flat_map(given => given.exchanges)
-  total = Rounded.of(Amount { value: sum, currency }, rounding, tender, exchanges)
-
+  values = results.map(given => given.exact.value)
+  sum = Ratio.sum(values)
   step = currency.step(tender)
-  steps_in_one = step.inverse()
-  counts = apportion(
-    results.map(given => given.exact.value.mul(steps_in_one)),
-    sum.rounded_steps(step, rounding),
-  )
+  target = sum.rounded_steps(step, rounding)
+  proof sum_in_steps(values, step, sum, target.value())
+  counts = apportion(values, step, target)
   var lines = List<Rounded>()
   for at, given in results {
+    invariant lines.size == at and every i, line in lines {
+      line.exact == results[i].exact
+        and line.exchanges == results[i].exchanges
+        and line.is_payable(tender)
+        and line.paid_steps(tender) == counts[i].value()
+    }
+
     lines.push(Rounded.paying(counts[at], given.exact, tender, given.exchanges))
   }
 
+  exchanges = results.flat_map(given => given.exchanges)
+  total = Rounded.paying(target, Amount { value: sum, currency }, tender, exchanges)
+  prove lines.map(line => line.exact.fraction()) == fractions(values)
+  prove lines.map(line => line.paid_steps(tender)) == counts.map(count => count.value())
+  proof lines_add_up(total, lines, tender)
   Statement { total, lines }
 }
 
@@ -62,9 +99,35 @@ internal fn Statement.of_shares(
   rounding: Round,
   tender: Tender,
 ) -> Statement {
+  proved require sum.fraction().top > 0 and sum.fraction().is_worth(sum_of(fractions(weights)))
+
+  claim result.splits(amount, weights) and result.is_rounded(rounding, tender)
+
   for_weight_one = amount.scale(sum.inverse())
   shares = weights.map(weight => for_weight_one.scale(weight).round(rounding, tender))
-  Statement.of(shares, amount.currency, rounding, tender) catch _ {
+  statement = Statement.of(shares, amount.currency, rounding, tender) catch _ {
     panic("a share is in its amount's currency")
   }
+
+  proof shares_make_the_amount(statement, amount, weights, sum, for_weight_one.fraction())
+  statement
+}
+
+// The claims above are written in terms of these definitions, which are never compiled.
+
+// Whether the payable figures are the ones that these choices call for.
+pub spec fn Statement.is_rounded(self, rounding: Round, tender: Tender) -> Bool {
+  @total.is_rounded(rounding, tender) and every line in @lines { line.is_payable(tender) }
+}
+
+// Whether the exact total is the amount, and the exact lines are its shares, with no quote used.
+pub spec fn Statement.splits(self, amount: Amount, weights: [Ratio]) -> Bool {
+  for_weight_one = amount.fraction().times(sum_of(fractions(weights)).inverse())
+  @total.exact == amount
+    and @total.exchanges.is_empty()
+    and @lines.size == weights.size
+    and every at, line in @lines {
+      line.exact.fraction().is_worth(weights[at].fraction().times(for_weight_one))
+        and line.exchanges.is_empty()
+    }
 }

@@ -7,7 +7,7 @@ import ./fraction { Fraction, whole }
 import ./ratio { Ratio }
 import ./rounded { Rounded }
 import ./statement { Statement }
-import ./weights { InvalidWeights, checked_sum }
+import ./weights { InvalidWeights, checked_sum, fault_of }
 
 // Each currency has its own figure. One that comes to zero is dropped, so `==` compares values.
 pub type Total { figures: Map<Currency, Ratio> }
@@ -212,6 +212,14 @@ pub fn Total.split(
   rounding: Round,
   tender: Tender = :account,
 ) -> List<Statement> fails InvalidWeights {
+  claim succeeds == (fault_of(weights) is none)
+  claim if fails InvalidWeights(reason) { fault_of(weights) == reason }
+  claim if succeeds {
+    result.size == @parts().size and every at, part in @parts() {
+      result[at].splits(part, weights) and result[at].is_rounded(rounding, tender)
+    }
+  }
+
   sum = checked_sum(weights)
   @parts().map(part => Statement.of_shares(part, weights, sum, rounding, tender))
 }

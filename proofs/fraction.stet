@@ -166,3 +166,138 @@ internal proof fn shared_bottom(
 
   claim Fraction { top: sum.top, bottom: sum.bottom * a_rest * b_rest }.is_worth(a.plus(b))
 }
+
+internal proof fn sum_of_parts(terms: [Fraction], cut: Int) {
+  require 0 <= cut <= terms.size
+  decreases terms.size
+
+  claim sum_of(terms) == sum_of(terms[..cut]).plus(sum_of(terms[cut..]))
+
+  if cut < terms.size {
+    last = terms.size - 1
+    sum_of_parts(terms[..last], cut)
+    plus_regroups(sum_of(terms[..cut]), sum_of(terms[cut..last]), terms[last])
+  }
+}
+
+proof fn plus_regroups(a: Fraction, b: Fraction, c: Fraction) {
+  claim a.plus(b).plus(c) == a.plus(b.plus(c))
+}
+
+// Numbers that aren't negative can't cancel out.
+internal proof fn sign_of_sum(terms: [Fraction]) {
+  require every term in terms { term.top >= 0 and term.bottom > 0 }
+
+  claim sum_of(terms).top >= 0
+  claim (sum_of(terms).top == 0) == every term in terms { term.top == 0 }
+
+  if terms.size > 0 { sign_of_sum(terms[..terms.size - 1]) }
+}
+
+internal proof fn scaled_sum(scaled: [Fraction], terms: [Fraction], factor: Fraction) {
+  require scaled.size == terms.size, factor.bottom > 0
+  require every i in 0..terms.size { scaled[i].is_worth(terms[i].times(factor)) }
+  decreases terms.size
+
+  claim sum_of(scaled).is_worth(sum_of(terms).times(factor))
+
+  if terms.size > 0 {
+    last = terms.size - 1
+    scaled_sum(scaled[..last], terms[..last], factor)
+    scaled_step(sum_of(scaled[..last]), scaled[last], sum_of(terms[..last]), terms[last], factor)
+  }
+}
+
+proof fn scaled_step(
+  a: Fraction,
+  b: Fraction,
+  plain_a: Fraction,
+  plain_b: Fraction,
+  factor: Fraction,
+) {
+  require factor.bottom > 0, a.is_worth(plain_a.times(factor)), b.is_worth(plain_b.times(factor))
+
+  claim a.plus(b).is_worth(plain_a.plus(plain_b).times(factor))
+
+  equal_sums(a, b, plain_a.times(factor), plain_b.times(factor))
+  worth_chain(
+    a.plus(b),
+    plain_a.times(factor).plus(plain_b.times(factor)),
+    plain_a.plus(plain_b).times(factor),
+  )
+}
+
+internal proof fn equally_near(a: Fraction, b: Fraction, count: Int) {
+  require a.is_worth(b), a.is_near(count)
+
+  claim b.is_near(count)
+
+  same_order(a, b, whole(count + 1))
+  same_order(a.negated(), b.negated(), whole(1 - count))
+}
+
+internal proof fn made_of_steps(total: Fraction, step: Fraction) {
+  require total.bottom > 0, step.bottom > 0, total.is_multiple_of(step)
+
+  claim total.is_worth(step.times(whole(total.steps(step))))
+}
+
+internal proof fn sum_of_multiples(terms: [Fraction], counts: [Int], step: Fraction) {
+  require terms.size == counts.size, step.bottom > 0
+  require every i, term in terms {
+    term.bottom > 0 and term.is_multiple_of(step) and term.steps(step) == counts[i]
+  }
+
+  decreases terms.size
+
+  claim sum_of(terms).is_worth(step.times(whole(counts.sum())))
+
+  if terms.size > 0 {
+    last = terms.size - 1
+    sum_of_multiples(terms[..last], counts[..last], step)
+    made_of_steps(terms[last], step)
+    scaled_step(
+      sum_of(terms[..last]),
+      terms[last],
+      whole(counts[..last].sum()),
+      whole(counts[last]),
+      step,
+    )
+  }
+}
+
+internal proof fn sum_of_sums(sums: [Fraction], a: [Fraction], b: [Fraction]) {
+  require a.size == sums.size, b.size == sums.size
+  require every i, sum in sums { a[i].plus(b[i]).is_worth(sum) }
+  decreases sums.size
+
+  claim sum_of(sums).is_worth(sum_of(a).plus(sum_of(b)))
+
+  if sums.size > 0 {
+    last = sums.size - 1
+    sum_of_sums(sums[..last], a[..last], b[..last])
+    equal_sums(
+      sum_of(sums[..last]),
+      sums[last],
+      sum_of(a[..last]).plus(sum_of(b[..last])),
+      a[last].plus(b[last]),
+    )
+    plus_swaps(sum_of(a[..last]), sum_of(b[..last]), a[last], b[last])
+  }
+}
+
+proof fn plus_swaps(a: Fraction, b: Fraction, c: Fraction, d: Fraction) {
+  claim a.plus(b).plus(c.plus(d)) == a.plus(c).plus(b.plus(d))
+}
+
+internal proof fn same_rest(a: Fraction, rest: Fraction, other_a: Fraction, other_rest: Fraction) {
+  require a.is_worth(other_a), a.plus(rest).is_worth(other_a.plus(other_rest))
+
+  claim rest.is_worth(other_rest)
+
+  prove rest.bottom > 0 and other_rest.bottom > 0
+
+  equal_sums(a.plus(rest), a.negated(), other_a.plus(other_rest), other_a.negated())
+  worth_chain(rest, a.plus(rest).minus(a), other_a.plus(other_rest).minus(other_a))
+  worth_chain(rest, other_a.plus(other_rest).minus(other_a), other_rest)
+}
