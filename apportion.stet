@@ -12,6 +12,7 @@ type Candidate {
   rough_gap: Integer,  // the first 64 bits of `gap`, which are far quicker to compare if it's long
   is_negative: Bool,
 }
+  claim is_rough(@rough_gap.value(), @gap.fraction(), last_bit.fraction())
 
 fn Candidate.new(at: Size, gap: Ratio, is_negative: Bool) -> Candidate {
   rough_gap = gap.rounded_steps(last_bit, :floor)
@@ -28,7 +29,7 @@ internal fn apportion(values: [Ratio], step: Ratio, target: Integer) -> List<Int
   proved require step.sign() > 0 and sum_of(exact).is_near(target.value())
 
   claim result.size == values.size and result.sum(count => count.value()) == target.value()
-  claim every at, count in result { exact[at].is_near(count.value()) }
+  claim is_apportioned(result.map(count => count.value()), exact)
 
   var counts = List<Integer>(), candidates = List<Candidate>(), missing = copy target
   steps_in_one = step.inverse()
@@ -38,6 +39,9 @@ internal fn apportion(values: [Ratio], step: Ratio, target: Integer) -> List<Int
     invariant is_in_reach(sum_of(exact[..at]), target.value() - missing.value(), candidates.size)
     invariant every candidate in candidates { candidate.at < at and candidate.stands_for(exact) }
     invariant candidates.all_distinct(candidate => candidate.at)
+    invariant every i in 0..at {
+      exact[i].gap().top == 0 or candidates.any(candidate => candidate.at == i)
+    }
 
     below = value.rounded_steps(step, :floor)
     steps = value.mul(steps_in_one)
@@ -76,19 +80,55 @@ internal fn apportion(values: [Ratio], step: Ratio, target: Integer) -> List<Int
     missing = missing.sub_int(1)
   }
 
+  proof first_ones_are_raised(counts.map(count => count.value()), exact, ranked, raised)
   counts
 }
 
 fn rank(take candidates: List<Candidate>) -> List<Candidate> {
+  proved require candidates.all_distinct(candidate => candidate.at)
+
   claim is_permutation(result, old candidates)
+  claim result.sorted((a, b) => a.precedes(b))
 
   candidates.sort_with((a, b) => a.goes_up_before(b))
-  candidates
+
+  // As with a total's parts, the proof of the order rests on an insertion sort, which finds each
+  // candidate already in its place.
+  spec proposed = candidates
+  var ranked = List<Candidate>()
+  for done, candidate in take candidates {
+    invariant ranked.sorted((a, b) => a.precedes(b)) and is_permutation(ranked, proposed[..done])
+
+    var at = ranked.size
+    while at > 0 and candidate.goes_up_before(ranked[at - 1]) { at -= 1 }
+
+    proof fits_at(ranked, at, candidate)
+    ranked.insert(at, candidate)
+  }
+
+  ranked
 }
 
 // The number with the larger gap goes up first, since it's nearer to the whole number above. In a
 // tie the earlier one goes away from zero, which for a negative number means staying down.
 fn Candidate.goes_up_before(self, other: Candidate) -> Bool {
+  claim result == @precedes(other)
+
+  proof @gap.equals_by_value(other.gap)
+  proof rough_order(
+    @rough_gap.value(),
+    @gap.fraction(),
+    other.rough_gap.value(),
+    other.gap.fraction(),
+    last_bit.fraction(),
+  )
+  proof rough_order(
+    other.rough_gap.value(),
+    other.gap.fraction(),
+    @rough_gap.value(),
+    @gap.fraction(),
+    last_bit.fraction(),
+  )
   by_rough_gap = @rough_gap.compare(other.rough_gap)
   if by_rough_gap != 0 { return by_rough_gap > 0 }
   if @gap != other.gap { return @gap.compare(other.gap) > 0 }
@@ -98,4 +138,27 @@ fn Candidate.goes_up_before(self, other: Candidate) -> Bool {
 // How many of `step` make each value, for use in claims.
 internal spec fn in_steps(values: [Ratio], step: Ratio) -> [Fraction] {
   values.map(value => value.fraction().times(step.fraction().inverse()))
+}
+
+// Whether each count is just below or just above its number, and no two should trade places.
+pub spec fn is_apportioned(counts: [Int], exact: [Fraction]) -> Bool {
+  is_choice(counts, exact) and every up in 0..exact.size {
+    every down in 0..exact.size {
+      if exact[up].is_below(whole(counts[up])) and whole(counts[down]).is_below(exact[down]) {
+        deserves_more(up, exact[up], down, exact[down])
+      }
+    }
+  }
+}
+
+pub spec fn is_choice(counts: [Int], exact: [Fraction]) -> Bool {
+  counts.size == exact.size and every at in 0..exact.size { exact[at].is_near(counts[at]) }
+}
+
+// Whether `a` should be the one to go up, if only one of two numbers can.
+pub spec fn deserves_more(a_at: Int, a: Fraction, b_at: Int, b: Fraction) -> Bool {
+  opaque
+
+  b.gap().is_below(a.gap())
+    or (a.gap().is_worth(b.gap()) and if a_at < b_at { a.top > 0 } else { b.top < 0 })
 }

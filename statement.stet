@@ -2,7 +2,7 @@
 part proofs/statement
 
 import ./amount { Amount }
-import ./apportion { apportion, in_steps }
+import ./apportion { apportion, in_steps, is_apportioned }
 import ./currency { Currency, Tender }
 import ./fraction { Fraction, sum_of, whole }
 import ./ratio { Ratio, fractions }
@@ -86,6 +86,7 @@ pub fn Statement.of(
   total = Rounded.paying(target, Amount { value: sum, currency }, tender, exchanges)
   prove lines.map(line => line.exact.fraction()) == fractions(values)
   prove lines.map(line => line.paid_steps(tender)) == counts.map(count => count.value())
+  prove lines.map(line => line.exact.in_steps(tender)) == in_steps(values, step)
   proof lines_add_up(total, lines, tender)
   Statement { total, lines }
 }
@@ -117,7 +118,20 @@ internal fn Statement.of_shares(
 
 // Whether the payable figures are the ones that these choices call for.
 pub spec fn Statement.is_rounded(self, rounding: Round, tender: Tender) -> Bool {
-  @total.is_rounded(rounding, tender) and every line in @lines { line.is_payable(tender) }
+  @total.is_rounded(rounding, tender)
+    and (every line in @lines { line.is_payable(tender) })
+    and @paid_steps(tender).sum() == @total.paid_steps(tender)
+    and is_apportioned(@paid_steps(tender), @exact_steps(tender))
+}
+
+// Each line's payable amount, counted in smallest units, or in coins for cash.
+pub spec fn Statement.paid_steps(self, tender: Tender) -> [Int] {
+  @lines.map(line => line.paid_steps(tender))
+}
+
+// Each line's exact amount, counted in the same way.
+pub spec fn Statement.exact_steps(self, tender: Tender) -> [Fraction] {
+  @lines.map(line => line.exact.in_steps(tender))
 }
 
 // Whether the exact total is the amount, and the exact lines are its shares, with no quote used.

@@ -1,4 +1,4 @@
-// Why apportioning reaches its target.
+// Why apportioning reaches its target, and by the best choice.
 part of apportion
 
 spec fn Candidate.stands_for(self, exact: [Fraction]) -> Bool {
@@ -37,4 +37,109 @@ proof fn within_reach(sum: Fraction, floors: Int, room: Int, target: Int) {
   require is_in_reach(sum, floors, room), sum.is_near(target)
 
   claim floors <= target <= floors + room
+}
+
+spec fn is_rough(rough: Int, gap: Fraction, bit: Fraction) -> Bool {
+  scaled = gap.times(bit.inverse())
+  bit.top > 0 and rough * scaled.bottom <= scaled.top < rough * scaled.bottom + scaled.bottom
+}
+
+proof fn rough_order(rough_a: Int, a: Fraction, rough_b: Int, b: Fraction, bit: Fraction) {
+  require a.bottom > 0,
+    b.bottom > 0,
+    bit.bottom > 0,
+    is_rough(rough_a, a, bit),
+    is_rough(rough_b, b, bit)
+
+  claim if rough_a < rough_b { a.is_below(b) }
+
+  if rough_a < rough_b {
+    prove a.times(bit.inverse()).is_below(whole(rough_b))
+    prove a.times(bit.inverse()).is_below(b.times(bit.inverse()))
+  }
+}
+
+spec fn Candidate.precedes(self, other: Candidate) -> Bool {
+  opaque
+
+  other.gap.fraction().is_below(@gap.fraction())
+    or (@gap == other.gap
+      and ((@at < other.at and not @is_negative) or (other.at < @at and other.is_negative)))
+}
+
+// The order has no cycles, and only two candidates for the same position can tie.
+proof fn order_is_strict(a: Candidate, b: Candidate, c: Candidate) {
+  claim not (a.precedes(b) and b.precedes(a))
+  claim a.at == b.at or a.precedes(b) or b.precedes(a)
+  claim if a.precedes(b) and b.precedes(c) and a.at != c.at { a.precedes(c) }
+
+  a.gap.equals_by_value(b.gap)
+  b.gap.equals_by_value(c.gap)
+  a.gap.equals_by_value(c.gap)
+}
+
+proof fn fits_at(ranked: [Candidate], at: Int, new: Candidate) {
+  require 0 <= at <= ranked.size, ranked.sorted((a, b) => a.precedes(b))
+  require every other in ranked { other.at != new.at }
+  require ranked.all_distinct(candidate => candidate.at)
+  require at == 0 or not new.precedes(ranked[at - 1])
+  require every i in at..ranked.size { new.precedes(ranked[i]) }
+
+  claim every i in 0..at { not new.precedes(ranked[i]) } by {
+    order_is_strict(ranked[at - 1], new, ranked[i])
+  }
+
+  claim every i in at..ranked.size { not ranked[i].precedes(new) } by {
+    order_is_strict(new, ranked[i], new)
+  }
+}
+
+proof fn first_ones_are_raised(counts: [Int], exact: [Fraction], ranked: [Candidate], raised: Int) {
+  require counts.size == exact.size,
+    0 <= raised <= ranked.size,
+    every value in exact { value.bottom > 0 }
+  require ranked.sorted((a, b) => a.precedes(b)),
+    every candidate in ranked { candidate.stands_for(exact) }
+  require every i in 0..exact.size {
+    exact[i].gap().top == 0 or ranked.any(candidate => candidate.at == i)
+  }
+
+  require every i, count in counts {
+    count == exact[i].floor() + (if ranked[..raised].any(first => first.at == i) { 1 } else { 0 })
+  }
+
+  claim is_apportioned(counts, exact)
+
+  prove is_choice(counts, exact)
+  prove every up in 0..exact.size {
+    every down in 0..exact.size {
+      if exact[up].is_below(whole(counts[up])) and whole(counts[down]).is_below(exact[down]) {
+        deserves_more(up, exact[up], down, exact[down])
+      }
+    }
+  } by {
+    prove counts[up] > exact[up].floor() and counts[down] == exact[down].floor()
+    if ranked[..raised].find_where(first => first.at == up) is some(a)
+        and ranked.find_where(other => other.at == down) is some(b) {
+      prove a < b
+      order_is_strict(ranked[a], ranked[b], ranked[b])
+      order_is_deserved(ranked[a], ranked[b], exact)
+    }
+  }
+}
+
+proof fn order_is_deserved(a: Candidate, b: Candidate, exact: [Fraction]) {
+  require a.stands_for(exact), b.stands_for(exact), a.precedes(b)
+
+  claim deserves_more(a.at, exact[a.at], b.at, exact[b.at])
+
+  fraction.same_order(b.gap.fraction(), exact[b.at].gap(), a.gap.fraction())
+  fraction.same_order(
+    a.gap.fraction().negated(),
+    exact[a.at].gap().negated(),
+    exact[b.at].gap().negated(),
+  )
+  if a.gap == b.gap {
+    fraction.worth_chain(exact[a.at].gap(), a.gap.fraction(), exact[b.at].gap())
+  }
 }
