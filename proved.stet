@@ -6,7 +6,9 @@ import ./quote { Quote }
 import ./rates { NoQuote, Rates, round_trip_rates }
 import ./ratio { Ratio }
 import ./rounded { Rounded }
+import ./statement { Statement, is_opposite, mirrored, undoes }
 import ./total { Total }
+import ./weights { fault_of }
 
 // `==` on amounts goes by what they're worth, however each was worked out.
 pub proof fn amounts_equal_by_value(a: Amount, b: Amount) {
@@ -146,4 +148,42 @@ proof fn floor_pays_no_more(rounded: Rounded, tender: Tender, worth: Fraction) {
     rounded.exact.currency.step(tender).fraction(),
   )
   fraction.same_order(rounded.exact.fraction(), worth, rounded.payable.fraction())
+}
+
+// A full refund undoes each line of a statement, and its total.
+pub proof fn refund_undoes_statement(
+  charges: [Rounded],
+  refunds: [Rounded],
+  currency: Currency,
+  rounding: Round,
+  tender: Tender,
+) {
+  require refunds.size == charges.size,
+    every charge in charges { charge.exact.currency == currency }
+  require every at, refund in refunds { is_opposite(refund.exact, charges[at].exact) }
+
+  spec charged = Statement.of(charges, currency, rounding, tender)
+  spec refunded = Statement.of(refunds, currency, mirrored(rounding), tender)
+
+  claim undoes(refunded, charged)
+
+  statement.opposite_lines_undo(refunded, charged, rounding, tender)
+}
+
+// And each share of a split.
+pub proof fn refund_undoes_split(
+  amount: Amount,
+  weights: [Ratio],
+  rounding: Round,
+  tender: Tender,
+) {
+  require fault_of(weights) is none
+
+  spec charged = amount.split(weights, rounding, tender)
+  spec refunded = amount.neg().split(weights, mirrored(rounding), tender)
+
+  claim undoes(refunded, charged)
+
+  statement.opposite_shares(refunded, charged, amount.neg(), amount, weights)
+  statement.opposite_lines_undo(refunded, charged, rounding, tender)
 }

@@ -143,3 +143,93 @@ proof fn order_is_deserved(a: Candidate, b: Candidate, exact: [Fraction]) {
     fraction.worth_chain(exact[a.at].gap(), a.gap.fraction(), exact[b.at].gap())
   }
 }
+
+// If two choices have the same sum, one that's higher at one place is lower at another.
+proof fn lower_place(counts: [Int], other: [Int], higher: Int) {
+  require counts.size == other.size, counts.sum() == other.sum()
+  require 0 <= higher < counts.size, counts[higher] > other[higher]
+
+  claim any at in 0..counts.size { counts[at] < other[at] }
+
+  if every at in 0..counts.size { counts[at] >= other[at] } { larger_sum(counts, other) }
+}
+
+proof fn larger_sum(counts: [Int], other: [Int]) {
+  require counts.size == other.size, every at in 0..counts.size { counts[at] >= other[at] }
+  decreases counts.size
+
+  claim counts.sum() >= other.sum()
+  claim every at in 0..counts.size { counts[at] - other[at] <= counts.sum() - other.sum() }
+
+  if counts.size > 0 {
+    larger_sum(counts[..counts.size - 1], other[..counts.size - 1])
+  }
+}
+
+// Only one choice with a given sum is apportioned.
+proof fn one_choice(counts: [Int], other: [Int], exact: [Fraction], up: Int) {
+  require is_apportioned(counts, exact), is_apportioned(other, exact), counts.sum() == other.sum()
+  require 0 <= up < exact.size
+
+  claim counts[up] <= other[up]
+
+  if counts[up] > other[up] {
+    lower_place(counts, other, up)
+    if range_list(0, exact.size).find_where(at => counts[at] < other[at]) is some(down) {
+      two_neighbors(exact[up], other[up], counts[up])
+      two_neighbors(exact[down], counts[down], other[down])
+      prove deserves_more(up, exact[up], down, exact[down])
+        and deserves_more(down, exact[down], up, exact[up])
+    }
+  }
+}
+
+proof fn two_neighbors(exact: Fraction, low: Int, high: Int) {
+  require exact.is_near(low), exact.is_near(high), low < high
+
+  claim high == low + 1
+    and low == exact.floor()
+    and whole(low).is_below(exact)
+    and exact.is_below(whole(high))
+}
+
+internal proof fn opposite_counts(
+  refund: [Int],
+  refund_exact: [Fraction],
+  charge: [Int],
+  exact: [Fraction],
+) {
+  require is_apportioned(refund, refund_exact),
+    is_apportioned(charge, exact),
+    refund.sum() == -charge.sum()
+  require refund_exact.size == exact.size,
+    every at in 0..exact.size { refund_exact[at] == exact[at].negated() }
+
+  claim every at in 0..exact.size { refund[at] == -charge[at] }
+
+  spec other = refund.map(count => -count)
+  prove other.sum() == charge.sum()
+  prove is_choice(other, exact)
+  prove every up in 0..exact.size {
+    every down in 0..exact.size {
+      if exact[up].is_below(whole(other[up])) and whole(other[down]).is_below(exact[down]) {
+        deserves_more(up, exact[up], down, exact[down])
+      }
+    }
+  } by {
+    prove deserves_more(down, refund_exact[down], up, refund_exact[up])
+    opposite_gap(exact[up], other[up])
+    opposite_gap(exact[down], other[down])
+  }
+
+  prove every at in 0..exact.size { other[at] == charge[at] } by {
+    one_choice(other, charge, exact, at)
+    one_choice(charge, other, exact, at)
+  }
+}
+
+proof fn opposite_gap(exact: Fraction, count: Int) {
+  require exact.is_near(count), exact.top != count * exact.bottom
+
+  claim exact.negated().gap().top == exact.bottom - exact.gap().top and exact.top != 0
+}
