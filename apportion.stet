@@ -162,3 +162,23 @@ pub spec fn deserves_more(a_at: Int, a: Fraction, b_at: Int, b: Fraction) -> Boo
   b.gap().is_below(a.gap())
     or (a.gap().is_worth(b.gap()) and if a_at < b_at { a.top > 0 } else { b.top < 0 })
 }
+
+// Whether `counts` leaves less in remainders than `other` does, or else leaves as much and is
+// farther from zero at the first place where they differ, if there is one.
+pub spec fn is_as_good(counts: [Int], other: [Int], exact: [Fraction]) -> Bool {
+  distance(counts, exact).is_below(distance(other, exact))
+    or (distance(counts, exact).is_worth(distance(other, exact))
+      and counts.size == other.size
+      and every at in 0..counts.size {
+        if counts[..at] == other[..at] and counts[at] != other[at] {
+          counts[at].abs() > other[at].abs()
+        }
+      })
+}
+
+// The sum of the remainders, ignoring their signs.
+pub spec fn distance(counts: [Int], exact: [Fraction]) -> Fraction {
+  count = counts.last() else return whole(0)
+  value = exact.last() else return whole(0)
+  distance(counts[..counts.size - 1], exact[..exact.size - 1]).plus(value.minus(whole(count)).abs())
+}

@@ -1,5 +1,6 @@
 // Laws about several calls. This file is only here for its proofs, and users can't import it.
 import ./amount { Amount }
+import ./apportion { is_as_good, is_choice }
 import ./currency { Currency, Tender }
 import ./fraction { Fraction }
 import ./quote { Quote }
@@ -148,6 +149,17 @@ proof fn floor_pays_no_more(rounded: Rounded, tender: Tender, worth: Fraction) {
     rounded.exact.currency.step(tender).fraction(),
   )
   fraction.same_order(rounded.exact.fraction(), worth, rounded.payable.fraction())
+}
+
+// No other way to pay the lines of a statement or a split, each just below or just above its exact
+// amount, adds up to the payable total and is better. `other` counts units, or coins for cash.
+pub proof fn lines_move_least(made: Statement, rounding: Round, tender: Tender, other: [Int]) {
+  require made.is_rounded(rounding, tender)
+  require is_choice(other, made.exact_steps(tender)), other.sum() == made.total.paid_steps(tender)
+
+  claim is_as_good(made.paid_steps(tender), other, made.exact_steps(tender))
+
+  apportion.is_the_best(made.paid_steps(tender), other, made.exact_steps(tender))
 }
 
 // A full refund undoes each line of a statement, and its total.

@@ -233,3 +233,144 @@ proof fn opposite_gap(exact: Fraction, count: Int) {
 
   claim exact.negated().gap().top == exact.bottom - exact.gap().top and exact.top != 0
 }
+
+// Any other choice can be turned into the apportioned one by trades, none of which makes it worse.
+internal proof fn is_the_best(counts: [Int], other: [Int], exact: [Fraction]) {
+  require is_apportioned(counts, exact), is_choice(other, exact), counts.sum() == other.sum()
+
+  claim is_as_good(counts, other, exact)
+
+  same_bottom(counts, other, exact)
+  never_farther(counts, other, exact)
+  prove every at in 0..counts.size {
+    if distance(counts, exact).top == distance(other, exact).top
+        and counts[..at] == other[..at]
+        and counts[at] != other[at] {
+      counts[at].abs() > other[at].abs()
+    }
+  } by {
+    if counts[at] > other[at] {
+      lower_place(counts, other, at)
+    } else {
+      lower_place(other, counts, at)
+    }
+
+    if range_list(0, exact.size).find_where(
+      i => counts[i] != other[i] and (counts[i] > other[i]) != (counts[at] > other[at])
+    ) is some(later) {
+      (up, down) = if counts[at] > other[at] { (at, later) } else { (later, at) }
+      prove at < later
+      trade(counts, other, exact, up, down)
+      never_farther(counts, traded(other, up, down), exact)
+    }
+  }
+}
+
+spec fn traded(other: [Int], up: Int, down: Int) -> [Int] {
+  if not (0 <= up < other.size and 0 <= down < other.size) { return other }
+  other.with_item_at(up, other[up] + 1).with_item_at(down, other[down] - 1)
+}
+
+spec fn differences(counts: [Int], other: [Int]) -> Int {
+  range_list(0, counts.size).sum(at => if counts.get(at) == other.get(at) { 0 } else { 1 })
+}
+
+proof fn never_farther(counts: [Int], other: [Int], exact: [Fraction]) {
+  require is_apportioned(counts, exact), is_choice(other, exact), counts.sum() == other.sum()
+  decreases differences(counts, other)
+
+  claim distance(counts, exact).top <= distance(other, exact).top
+
+  if range_list(0, exact.size).find_where(at => counts[at] < other[at]) is some(down) {
+    lower_place(other, counts, down)
+    if range_list(0, exact.size).find_where(at => counts[at] > other[at]) is some(up) {
+      trade(counts, other, exact, up, down)
+      never_farther(counts, traded(other, up, down), exact)
+    }
+  } else {
+    larger_sum(counts, other)
+    prove counts == other
+  }
+}
+
+proof fn trade(counts: [Int], other: [Int], exact: [Fraction], up: Int, down: Int) {
+  require is_apportioned(counts, exact), is_choice(other, exact)
+  require 0 <= up < exact.size,
+    0 <= down < exact.size,
+    counts[up] > other[up],
+    counts[down] < other[down]
+
+  spec next = traded(other, up, down)
+
+  claim is_choice(next, exact) and next.sum() == other.sum()
+  claim 0 <= differences(counts, next) < differences(counts, other)
+  claim distance(next, exact).top <= distance(other, exact).top
+  claim if distance(next, exact).top == distance(other, exact).top {
+    if up < down {
+      counts[up].abs() > other[up].abs()
+    } else {
+      counts[down].abs() > other[down].abs()
+    }
+  }
+
+  spec halfway = other.with_item_at(up, other[up] + 1)
+  two_neighbors(exact[up], other[up], counts[up])
+  two_neighbors(exact[down], counts[down], other[down])
+  prove deserves_more(up, exact[up], down, exact[down])
+  same_bottom(other, halfway, exact)
+  one_change(other, halfway, exact, up)
+  one_change(halfway, next, exact, down)
+  two_changes(
+    distance(halfway, exact).top - distance(other, exact).top,
+    distance(next, exact).top - distance(halfway, exact).top,
+    distance(other, exact).bottom,
+    exact[up].gap(),
+    exact[down].gap(),
+  )
+}
+
+proof fn two_changes(first: Int, second: Int, bottom: Int, up: Fraction, down: Fraction) {
+  require bottom > 0, up.bottom > 0, down.bottom > 0
+  require first * up.bottom == (up.bottom - 2 * up.top) * bottom
+  require second * down.bottom == (2 * down.top - down.bottom) * bottom
+
+  claim if down.is_below(up) { first + second < 0 }
+  claim if up.is_worth(down) { first + second == 0 }
+
+  prove (first + second) * up.bottom * down.bottom
+    == 2 * (down.top * up.bottom - up.top * down.bottom) * bottom
+}
+
+proof fn same_bottom(counts: [Int], other: [Int], exact: [Fraction]) {
+  require counts.size == exact.size,
+    other.size == exact.size,
+    every value in exact { value.bottom > 0 }
+  decreases exact.size
+
+  claim 0 < distance(counts, exact).bottom == distance(other, exact).bottom
+
+  last = exact.size - 1
+  if last >= 0 { same_bottom(counts[..last], other[..last], exact[..last]) }
+}
+
+proof fn one_change(before: [Int], after: [Int], exact: [Fraction], at: Int) {
+  require before.size == exact.size,
+    after.size == exact.size,
+    every value in exact { value.bottom > 0 }
+  require 0 <= at < exact.size, every i in 0..exact.size { i == at or before[i] == after[i] }
+  decreases exact.size
+
+  spec change =
+    exact[at].minus(whole(after[at])).abs().top - exact[at].minus(whole(before[at])).abs().top
+
+  claim (distance(after, exact).top - distance(before, exact).top) * exact[at].bottom
+    == change * distance(before, exact).bottom
+
+  last = exact.size - 1
+  same_bottom(before[..last], after[..last], exact[..last])
+  if at < last {
+    one_change(before[..last], after[..last], exact[..last], at)
+  } else {
+    prove before[..last] == after[..last]
+  }
+}
