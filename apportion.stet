@@ -38,6 +38,8 @@ internal fn apportion(values: [Ratio], step: Ratio, target: Integer) -> List<Int
     invariant missing.value() == target.value() - counts.sum(count => count.value())
     invariant is_in_reach(sum_of(exact[..at]), target.value() - missing.value(), candidates.size)
     invariant every candidate in candidates { candidate.at < at and candidate.stands_for(exact) }
+
+    // Each number that isn't whole is a candidate once, so none can go up twice.
     invariant candidates.all_distinct(candidate => candidate.at)
     invariant every i in 0..at {
       exact[i].gap().top == 0 or candidates.any(candidate => candidate.at == i)
@@ -114,19 +116,11 @@ fn rank(take candidates: List<Candidate>) -> List<Candidate> {
 fn Candidate.goes_up_before(self, other: Candidate) -> Bool {
   claim result == @precedes(other)
 
-  proof @gap.equals_by_value(other.gap)
   proof rough_order(
     @rough_gap.value(),
     @gap.fraction(),
     other.rough_gap.value(),
     other.gap.fraction(),
-    last_bit.fraction(),
-  )
-  proof rough_order(
-    other.rough_gap.value(),
-    other.gap.fraction(),
-    @rough_gap.value(),
-    @gap.fraction(),
     last_bit.fraction(),
   )
   by_rough_gap = @rough_gap.compare(other.rough_gap)

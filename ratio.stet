@@ -122,9 +122,7 @@ internal fn Ratio.sum(terms: [Ratio]) -> Ratio {
   claim result.fraction().is_worth(sum_of(fractions(terms)))
 
   (numerator, denominator) = unreduced_sum(terms)
-  sum = reduce(numerator, denominator)
-  proof fraction.worth_chain(sum.fraction(), over(numerator, denominator), sum_of(fractions(terms)))
-  sum
+  reduce(numerator, denominator)
 }
 
 // Returns the sum over the least common denominator. Adding halves keeps most of the work on short

@@ -74,8 +74,6 @@ proof fn order_is_strict(a: Candidate, b: Candidate, c: Candidate) {
   claim if a.precedes(b) and b.precedes(c) and a.at != c.at { a.precedes(c) }
 
   a.gap.equals_by_value(b.gap)
-  b.gap.equals_by_value(c.gap)
-  a.gap.equals_by_value(c.gap)
 }
 
 proof fn fits_at(ranked: [Candidate], at: Int, new: Candidate) {
@@ -89,9 +87,7 @@ proof fn fits_at(ranked: [Candidate], at: Int, new: Candidate) {
     order_is_strict(ranked[at - 1], new, ranked[i])
   }
 
-  claim every i in at..ranked.size { not ranked[i].precedes(new) } by {
-    order_is_strict(new, ranked[i], new)
-  }
+  claim every i in at..ranked.size { not ranked[i].precedes(new) }
 }
 
 proof fn first_ones_are_raised(counts: [Int], exact: [Fraction], ranked: [Candidate], raised: Int) {
@@ -110,7 +106,6 @@ proof fn first_ones_are_raised(counts: [Int], exact: [Fraction], ranked: [Candid
 
   claim is_apportioned(counts, exact)
 
-  prove is_choice(counts, exact)
   prove every up in 0..exact.size {
     every down in 0..exact.size {
       if exact[up].is_below(whole(counts[up])) and whole(counts[down]).is_below(exact[down]) {
@@ -121,7 +116,6 @@ proof fn first_ones_are_raised(counts: [Int], exact: [Fraction], ranked: [Candid
     prove counts[up] > exact[up].floor() and counts[down] == exact[down].floor()
     if ranked[..raised].find_where(first => first.at == up) is some(a)
         and ranked.find_where(other => other.at == down) is some(b) {
-      prove a < b
       order_is_strict(ranked[a], ranked[b], ranked[b])
       order_is_deserved(ranked[a], ranked[b], exact)
     }
@@ -132,16 +126,6 @@ proof fn order_is_deserved(a: Candidate, b: Candidate, exact: [Fraction]) {
   require a.stands_for(exact), b.stands_for(exact), a.precedes(b)
 
   claim deserves_more(a.at, exact[a.at], b.at, exact[b.at])
-
-  fraction.same_order(b.gap.fraction(), exact[b.at].gap(), a.gap.fraction())
-  fraction.same_order(
-    a.gap.fraction().negated(),
-    exact[a.at].gap().negated(),
-    exact[b.at].gap().negated(),
-  )
-  if a.gap == b.gap {
-    fraction.worth_chain(exact[a.at].gap(), a.gap.fraction(), exact[b.at].gap())
-  }
 }
 
 // If two choices have the same sum, one that's higher at one place is lower at another.
@@ -150,8 +134,6 @@ proof fn lower_place(counts: [Int], other: [Int], higher: Int) {
   require 0 <= higher < counts.size, counts[higher] > other[higher]
 
   claim any at in 0..counts.size { counts[at] < other[at] }
-
-  if every at in 0..counts.size { counts[at] >= other[at] } { larger_sum(counts, other) }
 }
 
 proof fn larger_sum(counts: [Int], other: [Int]) {
@@ -174,7 +156,6 @@ proof fn one_choice(counts: [Int], other: [Int], exact: [Fraction], up: Int) {
   claim counts[up] <= other[up]
 
   if counts[up] > other[up] {
-    lower_place(counts, other, up)
     if range_list(0, exact.size).find_where(at => counts[at] < other[at]) is some(down) {
       two_neighbors(exact[up], other[up], counts[up])
       two_neighbors(exact[down], counts[down], other[down])
@@ -289,7 +270,6 @@ proof fn never_farther(counts: [Int], other: [Int], exact: [Fraction]) {
     }
   } else {
     larger_sum(counts, other)
-    prove counts == other
   }
 }
 
@@ -336,9 +316,6 @@ proof fn two_changes(first: Int, second: Int, bottom: Int, up: Fraction, down: F
 
   claim if down.is_below(up) { first + second < 0 }
   claim if up.is_worth(down) { first + second == 0 }
-
-  prove (first + second) * up.bottom * down.bottom
-    == 2 * (down.top * up.bottom - up.top * down.bottom) * bottom
 }
 
 proof fn same_bottom(counts: [Int], other: [Int], exact: [Fraction]) {
@@ -368,9 +345,5 @@ proof fn one_change(before: [Int], after: [Int], exact: [Fraction], at: Int) {
 
   last = exact.size - 1
   same_bottom(before[..last], after[..last], exact[..last])
-  if at < last {
-    one_change(before[..last], after[..last], exact[..last], at)
-  } else {
-    prove before[..last] == after[..last]
-  }
+  if at < last { one_change(before[..last], after[..last], exact[..last], at) }
 }

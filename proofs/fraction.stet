@@ -176,12 +176,7 @@ internal proof fn sum_of_parts(terms: [Fraction], cut: Int) {
   if cut < terms.size {
     last = terms.size - 1
     sum_of_parts(terms[..last], cut)
-    plus_regroups(sum_of(terms[..cut]), sum_of(terms[cut..last]), terms[last])
   }
-}
-
-proof fn plus_regroups(a: Fraction, b: Fraction, c: Fraction) {
-  claim a.plus(b).plus(c) == a.plus(b.plus(c))
 }
 
 // Numbers that aren't negative can't cancel out.
@@ -218,22 +213,12 @@ proof fn scaled_step(
   require factor.bottom > 0, a.is_worth(plain_a.times(factor)), b.is_worth(plain_b.times(factor))
 
   claim a.plus(b).is_worth(plain_a.plus(plain_b).times(factor))
-
-  equal_sums(a, b, plain_a.times(factor), plain_b.times(factor))
-  worth_chain(
-    a.plus(b),
-    plain_a.times(factor).plus(plain_b.times(factor)),
-    plain_a.plus(plain_b).times(factor),
-  )
 }
 
 internal proof fn equally_near(a: Fraction, b: Fraction, count: Int) {
   require a.is_worth(b), a.is_near(count)
 
   claim b.is_near(count)
-
-  same_order(a, b, whole(count + 1))
-  same_order(a.negated(), b.negated(), whole(1 - count))
 }
 
 internal proof fn made_of_steps(total: Fraction, step: Fraction) {
@@ -255,7 +240,6 @@ internal proof fn sum_of_multiples(terms: [Fraction], counts: [Int], step: Fract
   if terms.size > 0 {
     last = terms.size - 1
     sum_of_multiples(terms[..last], counts[..last], step)
-    made_of_steps(terms[last], step)
     scaled_step(
       sum_of(terms[..last]),
       terms[last],
@@ -295,9 +279,5 @@ internal proof fn same_rest(a: Fraction, rest: Fraction, other_a: Fraction, othe
 
   claim rest.is_worth(other_rest)
 
-  prove rest.bottom > 0 and other_rest.bottom > 0
-
-  equal_sums(a.plus(rest), a.negated(), other_a.plus(other_rest), other_a.negated())
   worth_chain(rest, a.plus(rest).minus(a), other_a.plus(other_rest).minus(other_a))
-  worth_chain(rest, other_a.plus(other_rest).minus(other_a), other_rest)
 }

@@ -43,16 +43,6 @@ proof fn lines_add_up(total: Rounded, lines: [Rounded], tender: Tender) {
     lines.map(line => line.payable.fraction()),
     lines.map(line => line.remainder.fraction()),
   )
-  fraction.worth_chain(
-    total.payable.fraction().plus(total.remainder.fraction()),
-    total.exact.fraction(),
-    exact,
-  )
-  fraction.worth_chain(
-    total.payable.fraction().plus(total.remainder.fraction()),
-    exact,
-    paid.plus(left),
-  )
   fraction.same_rest(total.payable.fraction(), total.remainder.fraction(), paid, left)
 }
 
@@ -79,7 +69,6 @@ proof fn shares_make_the_amount(
     line.exact.fraction().is_worth(weights[at].fraction().times(plain))
   }
 
-  prove all.top > 0
   fraction.product_step(factor, sum.fraction().inverse(), all.inverse(), amount.fraction())
   prove every at in 0..weights.size {
     shares[at].is_worth(weights[at].fraction().times(plain))
@@ -174,14 +163,12 @@ proof fn opposite_figures(refund: Rounded, charge: Rounded, tender: Tender) {
   spec step = charge.exact.currency.step(tender).fraction()
   spec (paid, left) = (charge.payable.fraction().negated(), charge.remainder.fraction().negated())
   spec both = refund.payable.fraction().plus(refund.remainder.fraction())
-  fraction.made_of_steps(refund.payable.fraction(), step)
   fraction.made_of_steps(charge.payable.fraction(), step)
   fraction.worth_chain(
     refund.payable.fraction(),
     step.times(whole(refund.paid_steps(tender))),
     paid,
   )
-  fraction.worth_chain(both, refund.exact.fraction(), charge.exact.fraction().negated())
   fraction.worth_chain(both, charge.exact.fraction().negated(), paid.plus(left))
   fraction.same_rest(refund.payable.fraction(), refund.remainder.fraction(), paid, left)
 }
