@@ -75,17 +75,22 @@ For amounts of any size:
 - Two totals are equal exactly when they hold the same of every currency, and then they list the same parts in the same order: by code, then the larger unit, then the larger coin.
 - Sums, differences and scaling are exact, for amounts and for totals.
 - The payable amount plus the remainder is the exact amount, all in one currency.
-- The payable amount is a whole number of smallest units, and of smallest coins for cash. It's rounded in the way that you named, and the remainder is less than one such unit or coin.
+- The payable amount is a whole number of smallest units, and of smallest coins for cash. The remainder is less than one such unit or coin. Except on a statement's line, it's rounded in the way that you named.
 - A conversion multiplies by `buy` from the base currency and divides by `sell` to it. It's refused exactly when a quote on its way is missing, and the refusal names such a pair. A converted total is the exact sum of its converted parts.
 - The exchanges shown for one amount use the board's quotes, and lead from that amount to the exact result, through the middle currency that you named and no other. Those shown for a total do that for each part in turn, with none left over, and what they bring in adds up to the exact result.
 - `quotes()` lists the quotes of those exchanges and no others, once each, in the order of first use.
-- Changing a positive amount there and back never gains anything, whether by one quote or by `convert`, directly or through the same middle currency both ways. That holds of the exact amounts, and of the payable ones if both are rounded with `:floor`.
+- Changing a positive amount there and back never gains anything, whether by one quote or by `convert`, directly or through the same middle currency both ways. That holds of the exact amounts, and of the payable ones if `convert` rounds both with `:floor`.
 - Putting or removing a quote changes that pair alone.
+- A statement has a line for each result, in order, with that result's exact amount and exchanges. Its total is their exact sum, rounded in the way that you named, and shows all of their exchanges in order. It's refused exactly when a result is in another currency, and the refusal holds the first one's index and both currencies.
+- In a statement or a split, the lines' payable figures add up to the payable total, and their remainders to its remainder. Every line can be paid, and is less than one unit or coin from its exact amount, so a whole one doesn't move.
+- No other such choice of lines has a smaller sum of remainders, ignoring signs. If one has the same sum, it's nearer to zero at the first line where they differ.
+- A full refund undoes each line: negating a statement's amounts, or an amount that's split, negates every figure, with `:floor` and `:ceiling` swapped.
+- A split's exact lines are the amount times each weight, divided by the weights' sum, and its exact total is the amount. A total's split does that for each part in order. A split is refused exactly when its weights are bad, with the right reason.
 
 Where the proofs stop:
 - They're about calls that return, and they rely on the claims of Stet's `big` package. They say nothing about time or memory.
 - A trip there and back can gain if a payment is rounded up, or if it comes back another way, since quotes aren't checked against each other. The rule is about amounts that aren't negative: a refund shrinks toward zero just as its charge does.
 
-Whether a number prints as a decimal or a fraction, and with how many places, is only tested. So is the text of a total, a quote or an exchange. The tests also compare arithmetic and conversions with separate models, on small numbers and on those of hundreds of digits, and run 200,000 lines in 200 currencies.
+Whether a number prints as a decimal or a fraction, and with how many places, is only tested. So is the text of a total, a quote, an exchange or a refusal. The tests also compare arithmetic and conversions with separate models, on small numbers and on those of hundreds of digits, and run 200,000 lines in 200 currencies. They compare statements and splits with a model that tries every choice, and time them on 100,000 lines.
 
-Checked at run time: `Ratio.inverse` panics on zero, and `exact_steps` and `rounded_steps` on a step that isn't positive. The package's own calls are proved never to do that. It also has six `panic` calls that only a bug in it could reach: five for a division by zero, and one for a quote that's stored under the wrong pair.
+Checked at run time: `Ratio.inverse` panics on zero, and `exact_steps` and `rounded_steps` on a step that isn't positive. The package's own calls are proved never to do that. It also has seven `panic` calls that only a bug in it could reach: five for a division by zero, one for a quote that's stored under the wrong pair, and one for a share in the wrong currency.
