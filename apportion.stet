@@ -8,24 +8,32 @@ import ./ratio { Ratio }
 // A number that isn't whole, and so may go either way.
 type Candidate {
   at: Size,
+  priority: Int,
   gap: Ratio,          // how far it is above the whole number below it
   rough_gap: Integer,  // the first 64 bits of `gap`, which are far quicker to compare if it's long
   is_negative: Bool,
 }
   claim is_rough(@rough_gap.value(), @gap.fraction(), last_bit.fraction())
 
-fn Candidate.new(at: Size, gap: Ratio, is_negative: Bool) -> Candidate {
+fn Candidate.new(at: Size, priority: Int, gap: Ratio, is_negative: Bool) -> Candidate {
   rough_gap = gap.rounded_steps(last_bit, :floor)
-  Candidate { at, gap, rough_gap, is_negative }
+  Candidate { at, priority, gap, rough_gap, is_negative }
 }
 
 const last_bit: Ratio = Ratio.from_integer(Integer.from_int(1).shl(64)).inverse()
 
-// Returns a whole number of `step` for each value, so that they add up to `target` and are nearest
-// to the values in all.
-internal fn apportion(values: [Ratio], step: Ratio, target: Integer) -> List<Integer> {
+// Returns a whole number of `step` for each value, just below or just above it, so that they add up
+// to `target`. Values with a higher priority go up first. Among those with the same priority, the
+// counts are nearest to the values in all.
+internal fn apportion(
+  values: [Ratio],
+  priorities: [Int],
+  step: Ratio,
+  target: Integer,
+) -> List<Integer> {
   spec exact = in_steps(values, step)
 
+  proved require priorities.size == values.size
   proved require step.sign() > 0 and sum_of(exact).is_near(target.value())
 
   claim result.size == values.size and result.sum(count => count.value()) == target.value()
@@ -55,7 +63,10 @@ internal fn apportion(values: [Ratio], step: Ratio, target: Integer) -> List<Int
       target.value() - missing.value(),
       candidates.size,
     )
-    if gap.sign() != 0 { candidates.push(Candidate(at, gap, value.sign() < 0)) }
+    if gap.sign() != 0 {
+      candidates.push(Candidate(at, priorities[at], gap, value.sign() < 0))
+    }
+
     missing = missing.sub(below)
     counts.push(below)
   }
@@ -111,8 +122,9 @@ fn rank(take candidates: List<Candidate>) -> List<Candidate> {
   ranked
 }
 
-// The number with the larger gap goes up first, since it's nearer to the whole number above. In a
-// tie the earlier one goes away from zero, which for a negative number means staying down.
+// Within a priority, the number with the larger gap goes up first, since it's nearer to the whole
+// number above. In a tie the earlier one goes away from zero, which for a negative number means
+// staying down.
 fn Candidate.goes_up_before(self, other: Candidate) -> Bool {
   claim result == @precedes(other)
 
@@ -123,6 +135,7 @@ fn Candidate.goes_up_before(self, other: Candidate) -> Bool {
     other.gap.fraction(),
     last_bit.fraction(),
   )
+  if @priority != other.priority { return @priority > other.priority }
   by_rough_gap = @rough_gap.compare(other.rough_gap)
   if by_rough_gap != 0 { return by_rough_gap > 0 }
   if @gap != other.gap { return @gap.compare(other.gap) > 0 }

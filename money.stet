@@ -35,6 +35,7 @@ pub type Total = total.Total
 
 pub type Statement = statement.Statement
 pub type WrongCurrency = statement.WrongCurrency
+pub type NoSuchLine = statement.NoSuchLine
 pub type InvalidWeights = weights.InvalidWeights
 
 pub type Quote = quote.Quote

@@ -31,6 +31,15 @@ pub WrongCurrency is Shown {
   }
 }
 
+// A balancing position that names no line. `index` counts from 0, and the message from 1.
+pub data NoSuchLine { index: Int, line_count: Size }
+
+pub NoSuchLine is Shown {
+  fn text(self) -> Text {
+    "line {i128(@index) + 1} can't balance a statement of {@line_count.with_noun("line")}"
+  }
+}
+
 // Adds up the results' exact amounts, and rounds the sum once. Each line then goes to the unit or
 // coin just below or just above it, so that the lines add up and move as little as they can.
 pub fn Statement.of(
@@ -40,38 +49,58 @@ pub fn Statement.of(
   tender: Tender = :account,
 ) -> Statement fails WrongCurrency {
   claim succeeds == every given in results { given.exact.currency == currency }
-  claim if fails WrongCurrency(wrong) {
-    wrong.index < results.size
-      and wrong.found == results[wrong.index].exact.currency
-      and wrong.expected == currency
-      and wrong.found != currency
-      and every given in results[..wrong.index] { given.exact.currency == currency }
-  }
-
+  claim if fails WrongCurrency(wrong) { wrong.is_first_of(results, currency) }
   claim if succeeds {
-    result.lines.size == results.size and every at, line in result.lines {
-      line.exact == results[at].exact and line.exchanges == results[at].exchanges
-    }
+    result.lists(results, currency) and result.is_rounded(rounding, tender)
   }
 
-  claim if succeeds {
-    result.total.exchanges == results.flat_map(given => given.exchanges)
-  }
+  check_currency(results, currency)
+  Statement.of_checked(results, currency, rounding, tender, balancing: none)
+}
 
-  claim if succeeds {
-    result.total.exact.currency == currency and result.is_rounded(rounding, tender)
-  }
+// Has the same total as `Statement.of`, but rounds each line by itself, and lets the one at index
+// `balancing` take the difference. That line too stays less than a unit or coin from its exact
+// amount, and what it can't take goes to as few other lines as possible.
+pub fn Statement.balanced(
+  results: [Rounded],
+  currency: Currency,
+  rounding: Round,
+  balancing: Int,
+  tender: Tender = :account,
+) -> Statement fails WrongCurrency | NoSuchLine {
+  check_currency(results, currency)
+  check_position(balancing, results.size)
+  Statement.of_checked(results, currency, rounding, tender, balancing)
+}
 
+fn check_currency(results: [Rounded], currency: Currency) {
   if results.find_where(given => given.exact.currency != currency) is some(index) {
     fail WrongCurrency { index, found: results[index].exact.currency, expected: currency }
   }
+}
+
+internal fn check_position(index: Int, line_count: Size) fails NoSuchLine {
+  if not (0 <= index < line_count) { fail NoSuchLine { index, line_count } }
+}
+
+fn Statement.of_checked(
+  results: [Rounded],
+  currency: Currency,
+  rounding: Round,
+  tender: Tender,
+  balancing: Int?,
+) -> Statement {
+  proved require every given in results { given.exact.currency == currency }
+
+  claim result.lists(results, currency)
+  claim if balancing is none { result.is_rounded(rounding, tender) }
 
   values = results.map(given => given.exact.value)
   sum = Ratio.sum(values)
   step = currency.step(tender)
   target = sum.rounded_steps(step, rounding)
   proof sum_in_steps(values, step, sum, target.value())
-  counts = apportion(values, step, target)
+  counts = apportion(values, priorities(values, step, rounding, balancing), step, target)
   var lines = List<Rounded>()
   for at, given in results {
     invariant lines.size == at and every i, line in lines {
@@ -91,6 +120,16 @@ pub fn Statement.of(
   prove lines.map(line => line.exact.in_steps(tender)) == in_steps(values, step)
   proof lines_add_up(total, lines, tender)
   Statement { total, lines }
+}
+
+// Says which lines go up first. The balancing line comes after those that would go up by themselves
+// and before those that wouldn't, so no other line gives way until it has gone as far as it can.
+fn priorities(values: [Ratio], step: Ratio, rounding: Round, balancing: Int?) -> List<Int> {
+  List.filled_by(values.size, at => {
+    if balancing is none or balancing == at { return 0 }
+    alone = values[at].rounded_steps(step, rounding)
+    step.mul(Ratio.from_integer(alone)).compare(values[at])
+  })
 }
 
 // Returns the statement of the amount's exact shares. `sum` is what `checked_sum` gave for the
@@ -117,6 +156,25 @@ internal fn Statement.of_shares(
 }
 
 // The claims above are written in terms of these definitions, which are never compiled.
+
+// Whether this refusal is true of the first result that isn't in `currency`.
+pub spec fn WrongCurrency.is_first_of(self, results: [Rounded], currency: Currency) -> Bool {
+  @index < results.size
+    and @found == results[@index].exact.currency
+    and @expected == currency
+    and @found != currency
+    and every given in results[..@index] { given.exact.currency == currency }
+}
+
+// Whether each result has a line with its exact amount and exchanges, and the total shows them all.
+pub spec fn Statement.lists(self, results: [Rounded], currency: Currency) -> Bool {
+  @total.exact.currency == currency
+    and @total.exchanges == results.flat_map(given => given.exchanges)
+    and @lines.size == results.size
+    and every at, line in @lines {
+      line.exact == results[at].exact and line.exchanges == results[at].exchanges
+    }
+}
 
 // Whether the payable figures are the ones that these choices call for.
 pub spec fn Statement.is_rounded(self, rounding: Round, tender: Tender) -> Bool {

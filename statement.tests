@@ -101,3 +101,82 @@ test "another declaration of the same code is another currency" {
   expect Statement.of(rounded_amounts("1 USD"), fine, :half_even) fails refusal
   expect "{refusal}" == "line 1 is in a USD that was declared with other units than the statement's"
 }
+
+test "the shipping line takes the odd cent, and the items keep their prices" {
+  var rates = Rates()
+  rates.put(Quote.parse(eur, usd, buy: "1.08", sell: "1.10"))
+  results = ["10.05 EUR", "10.05 EUR", "4.90 EUR"].map(
+    price => rates.convert(amount(price), usd, :half_even)
+  )
+  order = Statement.balanced(results, usd, :half_even, balancing: 2)
+  expect payables(order) == "10.85 USD + 10.85 USD + 5.30 USD = 27.00 USD"
+  expect remainders(order) == "0.004 + 0.004 + -0.008 = 0"
+  expect order.lines.map(line => line.exchanges.size) == [1, 1, 1]
+  for at, line in order.lines {
+    expect line.exact == results[at].exact and line.exchanges == results[at].exchanges
+  }
+
+  expect order.total.exchanges.size == 3 and order.total.quotes().size == 1
+  expect payables(Statement.of(results, usd, :half_even))
+    == "10.86 USD + 10.85 USD + 5.29 USD = 27.00 USD"
+}
+
+test "beside a balancing line, each line is rounded in the way named" {
+  results = rounded_amounts("1.004 USD, 2 USD, 3.007 USD, 4.002 USD")
+  expect payables(Statement.balanced(results, usd, :floor, balancing: 3))
+    == "1.00 USD + 2.00 USD + 3.00 USD + 4.01 USD = 10.01 USD"
+  expect payables(Statement.balanced(results, usd, :ceiling, balancing: 2))
+    == "1.01 USD + 2.00 USD + 3.00 USD + 4.01 USD = 10.02 USD"
+}
+
+test "a negative line can balance, and so can the only line" {
+  results = rounded_amounts("10.004 USD, 5.004 USD, -2.007 USD")
+  discounted = Statement.balanced(results, usd, :half_even, balancing: 2)
+  expect payables(discounted) == "10.00 USD + 5.00 USD + -2.00 USD = 13.00 USD"
+  expect discounted.total.remainder == amount("0.001 USD")
+  expect payables(Statement.balanced(rounded_amounts("1.006 USD"), usd, :half_even, balancing: 0))
+    == "1.01 USD = 1.01 USD"
+}
+
+test "a balancing line takes only what leaves it less than a unit from its exact amount" {
+  // The whole difference would make the last line 5.02. The item that's nearest to it goes up.
+  results = rounded_amounts("1.006 USD, 2.008 USD, 3.007 USD, 5.002 USD")
+  expect payables(Statement.balanced(results, usd, :floor, balancing: 3))
+    == "1.00 USD + 2.01 USD + 3.00 USD + 5.01 USD = 11.02 USD"
+
+  // And here it would make the first line 0.99.
+  lower = rounded_amounts("1.006 USD, 2.003 USD, 3.001 USD, 5.002 USD")
+  expect payables(Statement.balanced(lower, usd, :ceiling, balancing: 0))
+    == "1.00 USD + 2.01 USD + 3.00 USD + 5.01 USD = 11.02 USD"
+}
+
+test "a whole balancing line doesn't move, so free shipping stays free" {
+  flat = rounded_amounts("10.854 USD, 10.854 USD, 10.854 USD, 5 USD")
+  expect payables(Statement.balanced(flat, usd, :half_even, balancing: 3))
+    == "10.86 USD + 10.85 USD + 10.85 USD + 5.00 USD = 37.56 USD"
+  free = rounded_amounts("10.856 USD, 10.856 USD, 0 USD")
+  expect payables(Statement.balanced(free, usd, :half_even, balancing: 2))
+    == "10.86 USD + 10.85 USD + 0.00 USD = 21.71 USD"
+}
+
+test "a balancing position that names no line is refused" {
+  (index, line_count, message) = each(
+    (3, 3, "line 4 can't balance a statement of 3 lines"),
+    (0, 0, "line 1 can't balance a statement of 0 lines"),
+    (-1, 1, "line 0 can't balance a statement of 1 line"),
+    (Int.max_value(), 2, "line 9223372036854775808 can't balance a statement of 2 lines"),
+  )
+  results = List.filled(line_count, amount("1 USD").round(:half_even))
+  refusal = NoSuchLine { index, line_count }
+  expect Statement.balanced(results, usd, :half_even, balancing: index) fails NoSuchLine(refusal)
+  expect "{refusal}" == message
+}
+
+test "a wrong currency is reported before a wrong position" {
+  expect Statement.balanced(
+    rounded_amounts("1 USD, 1 EUR"),
+    usd,
+    :half_even,
+    balancing: 4,
+  ) fails WrongCurrency { index: 1, found: eur, expected: usd }
+}
