@@ -93,4 +93,4 @@ Where the proofs stop:
 
 Whether a number prints as a decimal or a fraction, and with how many places, is only tested. So is the text of a total, a quote, an exchange or a refusal. The tests also compare arithmetic and conversions with separate models, on small numbers and on those of hundreds of digits, and run 200,000 lines in 200 currencies. They compare statements and splits with a model that tries every choice, and time them on 100,000 lines.
 
-Checked at run time: `Ratio.inverse` panics on zero, and `exact_steps` and `rounded_steps` on a step that isn't positive. The package's own calls are proved never to do that. It also has seven `panic` calls that only a bug in it could reach: five for a division by zero, one for a quote that's stored under the wrong pair, and one for a share in the wrong currency.
+Checked at run time: `Ratio.inverse` panics on zero, and `exact_steps` and `rounded_steps` on a step that isn't positive. The package's own calls are proved never to do that. It also has six `panic` calls that only a bug in it could reach: five for a division by zero, and one for a quote that's stored under the wrong pair.

@@ -3,7 +3,7 @@ import ./currency { Currency, Tender }
 import ./fraction { Fraction, whole, written_value }
 import ./ratio { NotANumber, Ratio }
 import ./rounded { Rounded }
-import ./statement { Statement }
+import ./statement { NoSuchLine, Statement, check_position }
 import ./weights { InvalidWeights, checked_sum, fault_of }
 
 // `value` counts the currency's main unit, such as dollars. It may fall between two smallest units,
@@ -142,7 +142,21 @@ pub fn Amount.split(self, weights: [Ratio], rounding: Round, tender: Tender = :a
     result.splits(self, weights) and result.is_rounded(rounding, tender)
   }
 
-  Statement.of_shares(self, weights, checked_sum(weights), rounding, tender)
+  Statement.of_shares(self, weights, checked_sum(weights), rounding, tender, balancing: none)
+}
+
+// Splits into the same exact shares, and lets the one at index `balancing` take the odd cent, as in
+// `Statement.balanced`.
+pub fn Amount.split_balanced(
+  self,
+  weights: [Ratio],
+  rounding: Round,
+  balancing: Int,
+  tender: Tender = :account,
+) -> Statement fails InvalidWeights | NoSuchLine {
+  sum = checked_sum(weights)
+  check_position(balancing, weights.size)
+  Statement.of_shares(self, weights, sum, rounding, tender, balancing)
 }
 
 // Returns -1, 0 or 1 as this amount is less than, equal to or greater than `other`.

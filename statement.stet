@@ -140,17 +140,16 @@ internal fn Statement.of_shares(
   sum: Ratio,
   rounding: Round,
   tender: Tender,
+  balancing: Int?,
 ) -> Statement {
   proved require sum.fraction().top > 0 and sum.fraction().is_worth(sum_of(fractions(weights)))
 
-  claim result.splits(amount, weights) and result.is_rounded(rounding, tender)
+  claim result.splits(amount, weights)
+  claim if balancing is none { result.is_rounded(rounding, tender) }
 
   for_weight_one = amount.scale(sum.inverse())
   shares = weights.map(weight => for_weight_one.scale(weight).round(rounding, tender))
-  statement = Statement.of(shares, amount.currency, rounding, tender) catch _ {
-    panic("a share is in its amount's currency")
-  }
-
+  statement = Statement.of_checked(shares, amount.currency, rounding, tender, balancing)
   proof shares_make_the_amount(statement, amount, weights, sum, for_weight_one.fraction())
   statement
 }

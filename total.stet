@@ -6,7 +6,7 @@ import ./currency { Currency, Tender }
 import ./fraction { Fraction, whole }
 import ./ratio { Ratio }
 import ./rounded { Rounded }
-import ./statement { Statement }
+import ./statement { NoSuchLine, Statement, check_position }
 import ./weights { InvalidWeights, checked_sum, fault_of }
 
 // Each currency has its own figure. One that comes to zero is dropped, so `==` compares values.
@@ -221,5 +221,19 @@ pub fn Total.split(
   }
 
   sum = checked_sum(weights)
-  @parts().map(part => Statement.of_shares(part, weights, sum, rounding, tender))
+  @parts().map(part => Statement.of_shares(part, weights, sum, rounding, tender, balancing: none))
+}
+
+// Splits each part as `Amount.split_balanced` does, with the same share balancing in each. A bad
+// position is refused even if there are no parts.
+pub fn Total.split_balanced(
+  self,
+  weights: [Ratio],
+  rounding: Round,
+  balancing: Int,
+  tender: Tender = :account,
+) -> List<Statement> fails InvalidWeights | NoSuchLine {
+  sum = checked_sum(weights)
+  check_position(balancing, weights.size)
+  @parts().map(part => Statement.of_shares(part, weights, sum, rounding, tender, balancing))
 }

@@ -1,4 +1,4 @@
-import money { InvalidWeights, Ratio, Statement, Total }
+import money { InvalidWeights, NoSuchLine, Ratio, Statement, Total }
 import ../helpers { amount, payables, remainders, usd }
 
 // Reads text such as "1:0.5:1/3".
@@ -56,4 +56,52 @@ test "bad weights are refused, even for an empty total" {
   expect Total.of([amount("10 USD")]).split(weights, :half_even) fails refusal
   expect Total().split(weights, :half_even) fails refusal
   expect "{refusal}" == message
+}
+
+test "the balancing share takes the odd cent, and gives it back in a refund" {
+  expect payables(amount("100 USD").split_balanced(by("1:1:1"), :half_even, balancing: 2))
+    == "33.33 USD + 33.33 USD + 33.34 USD = 100.00 USD"
+  expect payables(amount("-100 USD").split_balanced(by("1:1:1"), :half_even, balancing: 2))
+    == "-33.33 USD + -33.33 USD + -33.34 USD = -100.00 USD"
+}
+
+test "in cash, the balancing share gives up the odd coin" {
+  shares = amount("100 CHF").split_balanced(by("1:1:1"), :half_up, balancing: 0, tender: :cash)
+  expect payables(shares) == "33.30 CHF + 33.35 CHF + 33.35 CHF = 100.00 CHF"
+  expect remainders(shares) == "1/30 + -1/60 + -1/60 = 0"
+}
+
+test "nobody is paid for sharing a bill, or pays for a weight of zero" {
+  // The whole difference would make the first share -0.02.
+  expect payables(amount("0.03 USD").split_balanced(by("1:1:1:1:1:1"), :half_up, balancing: 0))
+    == "0.00 USD + 0.01 USD + 0.01 USD + 0.01 USD + 0.00 USD + 0.00 USD = 0.03 USD"
+  expect payables(amount("100 USD").split_balanced(by("0:1:1:1"), :half_even, balancing: 0))
+    == "0.00 USD + 33.34 USD + 33.33 USD + 33.33 USD = 100.00 USD"
+}
+
+test "the same share balances in each currency of a total" {
+  total = Total.of([amount("1000 JPY"), amount("10 EUR")])
+  expect total.split_balanced(by("1:1:1"), :half_even, balancing: 1).map(payables)
+    == ["3.33 EUR + 3.34 EUR + 3.33 EUR = 10.00 EUR", "333 JPY + 334 JPY + 333 JPY = 1000 JPY"]
+
+  francs = Total.of([amount("100 CHF")])
+  expect francs.split_balanced(by("1:1:1"), :half_up, balancing: 1, tender: :cash).map(payables)
+    == ["33.35 CHF + 33.30 CHF + 33.35 CHF = 100.00 CHF"]
+
+  expect Total().split_balanced(by("1:1:1"), :half_even, balancing: 2).is_empty()
+}
+
+test "a position that names no share is refused, even for an empty total" {
+  (weights, index) = (by("1:1:1"), each(3, -1))
+  refusal = NoSuchLine { index, line_count: 3 }
+  total = each(Total(), Total.of([amount("10 USD")]))
+  expect amount("10 USD").split_balanced(weights, :half_even, index) fails NoSuchLine(refusal)
+  expect total.split_balanced(weights, :half_even, index) fails NoSuchLine(refusal)
+}
+
+test "bad weights are reported before a wrong position" {
+  expect amount("10 USD")
+    .split_balanced(by("0:0"), :half_even, balancing: 4) fails InvalidWeights.all_zero
+  expect Total().split_balanced(by("0:0"), :half_even, balancing: 4) fails InvalidWeights.all_zero
+  expect Total().split_balanced([], :half_even, balancing: 0) fails InvalidWeights.empty
 }
