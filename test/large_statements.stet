@@ -14,15 +14,20 @@ fn main() {
   receipts = year_of_receipts(usd)
   report = timed("a year of receipts", () => Statement.of(receipts, usd, :half_even))
   if report.total.quotes().size != day_count * (currency_count + 1) { panic("a quote is missing") }
+  _ = timed("the same, balanced", () => Statement.balanced(receipts, usd, :half_even, 0))
 
   bill = Amount.parse("1234567.89", usd)
   equal = List.filled(line_count, Ratio(1, 1))
   _ = timed("equal shares", () => bill.split(equal, :half_even))
+
+  // Rounded down, these are 56,789 cents short, and the balancing share can take only one.
+  _ = timed("equal shares, balanced", () => bill.split_balanced(equal, :floor, line_count - 1))
   rising = List.filled_by(line_count, n => Ratio.from_int(n))
   _ = timed("different shares", () => bill.split(rising, :half_even))
 
   // The sum of these weights has over a thousand digits, and so has every share.
   converted = receipts_at_one_rate_a_day(usd)
+  _ = timed("long shares, balanced", () => bill.split_balanced(converted, :half_even, 0))
   spread = timed("shares of converted receipts", () => bill.split(converted, :half_even))
   again = timed("a statement of those shares", () => Statement.of(spread.lines, usd, :half_even))
   if again != spread { panic("the same exact amounts gave another statement") }

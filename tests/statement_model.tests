@@ -30,11 +30,18 @@ fn choices(exact: [Int], step: Int) -> List<List<Int>> {
 
 fn best_choice(exact: [Int], step: Int, total: Int) -> List<Int> {
   adding_up = choices(exact, step).filter(choice => choice.sum() == total)
-  adding_up.min_by(choice => {
-    var moved = 0
-    for at, paid in choice { moved += (exact[at] - paid).abs() }
-    (moved, choice.map(paid => -paid.abs()))
-  }) else panic("some choice adds up")
+  adding_up.min_by(choice => badness(choice, exact)) else panic("some choice adds up")
+}
+
+// The sum of the remainders, and then what settles a tie.
+fn badness(choice: [Int], exact: [Int]) -> (Int, List<Int>) {
+  var moved = 0
+  for at, paid in choice { moved += (exact[at] - paid).abs() }
+  (moved, choice.map(paid => -paid.abs()))
+}
+
+fn rounded_alone(parts: Int, step: Int, rounding: Round) -> Int {
+  step * (parts.mul_div(1, step, rounding) else panic("that's small"))
 }
 
 fn statement_of(exact: [Int], step: Int, rounding: Round, tender: Tender) -> Statement {
@@ -43,11 +50,16 @@ fn statement_of(exact: [Int], step: Int, rounding: Round, tender: Tender) -> Sta
 }
 
 fn expect_best(statement: Statement, exact: [Int], step: Int, rounding: Round, tender: Tender) {
-  total = step * (exact.sum().mul_div(1, step, rounding) else panic("that's small"))
+  best = best_choice(exact, step, rounded_alone(exact.sum(), step, rounding))
+  expect_choice(statement, best, exact, step, tender)
+}
+
+fn expect_choice(statement: Statement, choice: [Int], exact: [Int], step: Int, tender: Tender) {
+  total = choice.sum()
   expect statement.total.payable == in_francs(total, step, tender)
   expect statement.total.remainder == in_francs(exact.sum() - total, step, tender)
   expect statement.lines.size == exact.size
-  for at, paid in best_choice(exact, step, total) {
+  for at, paid in choice {
     expect statement.lines[at].payable == in_francs(paid, step, tender)
     expect statement.lines[at].remainder == in_francs(exact[at] - paid, step, tender)
   }
@@ -112,6 +124,93 @@ test "a full refund undoes each line" (
 ) {
   charge = statement_of(lines.map(parts => Int(parts)), step, rounding, tender)
   refund = statement_of(lines.map(parts => -Int(parts)), step, mirrored(rounding), tender)
+  expect_undoes(refund, charge)
+}
+
+fn expect_undoes(refund: Statement, charge: Statement) {
   expect (refund.lines + [refund.total]).map(line => (line.payable, line.remainder))
     == (charge.lines + [charge.total]).map(line => (line.payable.neg(), line.remainder.neg()))
+}
+
+// Rounds each other line by itself, and gives the balancing line the difference. If that breaks
+// rule 3 in NOTES.md, it returns the best of the choices that change the fewest other lines.
+fn balanced_choice(exact: [Int], step: Int, rounding: Round, balancing: Int) -> List<Int> {
+  total = rounded_alone(exact.sum(), step, rounding)
+  var asked = exact.map(parts => rounded_alone(parts, step, rounding))
+  asked[balancing] += total - asked.sum()
+  if (asked[balancing] - exact[balancing]).abs() < step { return asked }
+
+  adding_up = choices(exact, step).filter(choice => choice.sum() == total)
+  adding_up.min_by(choice => {
+    var changed = 0
+    for at, paid in choice {
+      if at != balancing and paid != asked[at] { changed += 1 }
+    }
+
+    (changed, badness(choice, exact))
+  }) else panic("some choice adds up")
+}
+
+fn balanced_of(
+  exact: [Int],
+  step: Int,
+  rounding: Round,
+  balancing: Int,
+  tender: Tender,
+) -> Statement {
+  results = exact.map(parts => in_francs(parts, step, tender).round(:up))
+  Statement.balanced(results, francs(), rounding, balancing, tender)
+}
+
+test "whichever line balances, a statement agrees with the model and keeps its total" (
+  lines: List<Parts>,
+  step: PartsInStep,
+  rounding: Round,
+  tender: Tender,
+) {
+  exact = lines.first_items(7).map(parts => Int(parts))
+  for balancing in 0..exact.size {
+    statement = balanced_of(exact, step, rounding, balancing, tender)
+    expect_choice(statement, balanced_choice(exact, step, rounding, balancing), exact, step, tender)
+    expect statement.total == statement_of(exact, step, rounding, tender).total
+  }
+}
+
+test "whichever share balances, a split agrees with the model" (
+  parts: i16,
+  step: PartsInStep,
+  drawn: List<Thirds>,
+  rounding: Round,
+  tender: Tender,
+) {
+  thirds = drawn.first_items(7).map(weight => Int(weight))
+  weights = thirds.map(weight => Ratio(weight, 3))
+  amount = in_francs(parts, step, tender)
+  (shares, share_step) = (thirds.map(weight => weight * parts), step * thirds.sum())
+  for balancing in 0..weights.size {
+    if thirds.sum() == 0 {
+      expect amount.split_balanced(
+        weights, rounding, balancing, tender,
+      ) fails InvalidWeights.all_zero
+      continue
+    }
+
+    split = amount.split_balanced(weights, rounding, balancing, tender)
+    choice = balanced_choice(shares, share_step, rounding, balancing)
+    expect_choice(split, choice, shares, share_step, tender)
+  }
+}
+
+test "a full refund with the same balancing line undoes each line" (
+  lines: List<Parts>,
+  step: PartsInStep,
+  rounding: Round,
+  tender: Tender,
+) {
+  exact = lines.first_items(12).map(parts => Int(parts))
+  for balancing in 0..exact.size {
+    charge = balanced_of(exact, step, rounding, balancing, tender)
+    refund = balanced_of(exact.map(parts => -parts), step, mirrored(rounding), balancing, tender)
+    expect_undoes(refund, charge)
+  }
 }
