@@ -154,6 +154,16 @@ pub fn Amount.split_balanced(
   balancing: Int,
   tender: Tender = :account,
 ) -> Statement fails InvalidWeights | NoSuchLine {
+  claim succeeds == (fault_of(weights) is none and 0 <= balancing < weights.size)
+  claim if fails InvalidWeights(reason) { fault_of(weights) == reason }
+  claim if fails NoSuchLine(bad) {
+    fault_of(weights) is none and bad.index == balancing and bad.line_count == weights.size
+  }
+
+  claim if succeeds {
+    result.splits(self, weights) and result.is_balanced(rounding, tender, balancing)
+  }
+
   sum = checked_sum(weights)
   check_position(balancing, weights.size)
   Statement.of_shares(self, weights, sum, rounding, tender, balancing)

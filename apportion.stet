@@ -37,7 +37,7 @@ internal fn apportion(
   proved require step.sign() > 0 and sum_of(exact).is_near(target.value())
 
   claim result.size == values.size and result.sum(count => count.value()) == target.value()
-  claim is_apportioned(result.map(count => count.value()), exact)
+  claim is_apportioned_by(priorities, result.map(count => count.value()), exact)
 
   var counts = List<Integer>(), candidates = List<Candidate>(), missing = copy target
   steps_in_one = step.inverse()
@@ -45,7 +45,9 @@ internal fn apportion(
     invariant counts.size == at and every i, count in counts { count.value() == exact[i].floor() }
     invariant missing.value() == target.value() - counts.sum(count => count.value())
     invariant is_in_reach(sum_of(exact[..at]), target.value() - missing.value(), candidates.size)
-    invariant every candidate in candidates { candidate.at < at and candidate.stands_for(exact) }
+    invariant every candidate in candidates {
+      candidate.at < at and candidate.stands_for(exact, priorities)
+    }
 
     // Each number that isn't whole is a candidate once, so none can go up twice.
     invariant candidates.all_distinct(candidate => candidate.at)
@@ -93,7 +95,7 @@ internal fn apportion(
     missing = missing.sub_int(1)
   }
 
-  proof first_ones_are_raised(counts.map(count => count.value()), exact, ranked, raised)
+  proof first_ones_are_raised(counts.map(count => count.value()), exact, priorities, ranked, raised)
   counts
 }
 
@@ -153,6 +155,19 @@ pub spec fn is_apportioned(counts: [Int], exact: [Fraction]) -> Bool {
     every down in 0..exact.size {
       if exact[up].is_below(whole(counts[up])) and whole(counts[down]).is_below(exact[down]) {
         deserves_more(up, exact[up], down, exact[down])
+      }
+    }
+  }
+}
+
+// The same, except that no number goes up while one with a higher priority goes down.
+pub spec fn is_apportioned_by(priorities: [Int], counts: [Int], exact: [Fraction]) -> Bool {
+  priorities.size == exact.size and is_choice(counts, exact) and every up in 0..exact.size {
+    every down in 0..exact.size {
+      if exact[up].is_below(whole(counts[up])) and whole(counts[down]).is_below(exact[down]) {
+        priorities[up] > priorities[down]
+          or (priorities[up] == priorities[down]
+            and deserves_more(up, exact[up], down, exact[down]))
       }
     }
   }

@@ -86,6 +86,15 @@ pub spec fn Fraction.gap(self) -> Fraction {
   Fraction { top: @top - @floor() * @bottom, bottom: @bottom }
 }
 
+// The whole number that this fraction goes to when it's rounded by itself.
+pub spec fn Fraction.rounded(self, rounding: Round) -> Int {
+  opaque
+
+  claim if @bottom > 0 { big.is_rounded_quotient(result, @top, @bottom, rounding) }
+
+  if big.is_rounded_quotient(@floor(), @top, @bottom, rounding) { @floor() } else { @floor() + 1 }
+}
+
 // The number that text such as "-12.50" or "+1/3" stands for, or none if it isn't one.
 pub spec fn written_value(text: [u8]) -> Fraction? {
   claim if result is some(value) { value.bottom > 0 }

@@ -179,7 +179,7 @@ pub proof fn refund_undoes_statement(
 
   claim undoes(refunded, charged)
 
-  statement.opposite_lines_undo(refunded, charged, rounding, tender)
+  statement.opposite_lines_undo(refunded, charged, rounding, tender, none)
 }
 
 // And each share of a split.
@@ -197,5 +197,5 @@ pub proof fn refund_undoes_split(
   claim undoes(refunded, charged)
 
   statement.opposite_shares(refunded, charged, amount.neg(), amount, weights)
-  statement.opposite_lines_undo(refunded, charged, rounding, tender)
+  statement.opposite_lines_undo(refunded, charged, rounding, tender, none)
 }

@@ -3,7 +3,7 @@ part proofs/statement
 
 import big
 import ./amount { Amount }
-import ./apportion { apportion, in_steps, is_apportioned }
+import ./apportion { apportion, in_steps, is_apportioned_by }
 import ./currency { Currency, Tender }
 import ./divisors
 import ./fraction { Fraction, sum_of, whole }
@@ -68,6 +68,18 @@ pub fn Statement.balanced(
   balancing: Int,
   tender: Tender = :account,
 ) -> Statement fails WrongCurrency | NoSuchLine {
+  spec is_one_currency = every given in results { given.exact.currency == currency }
+
+  claim succeeds == (is_one_currency and 0 <= balancing < results.size)
+  claim if fails WrongCurrency(wrong) { wrong.is_first_of(results, currency) }
+  claim if fails NoSuchLine(bad) {
+    is_one_currency and bad.index == balancing and bad.line_count == results.size
+  }
+
+  claim if succeeds {
+    result.lists(results, currency) and result.is_balanced(rounding, tender, balancing)
+  }
+
   check_currency(results, currency)
   check_position(balancing, results.size)
   Statement.of_checked(results, currency, rounding, tender, balancing)
@@ -92,15 +104,14 @@ fn Statement.of_checked(
 ) -> Statement {
   proved require every given in results { given.exact.currency == currency }
 
-  claim result.lists(results, currency)
-  claim if balancing is none { result.is_rounded(rounding, tender) }
+  claim result.lists(results, currency) and result.is_balanced(rounding, tender, balancing)
 
   values = results.map(given => given.exact.value)
   sum = Ratio.sum(values)
   step = currency.step(tender)
   target = sum.rounded_steps(step, rounding)
   proof sum_in_steps(values, step, sum, target.value())
-  counts = apportion(values, priorities(values, step, rounding, balancing), step, target)
+  counts = apportion(values, line_priorities(values, step, rounding, balancing), step, target)
   var lines = List<Rounded>()
   for at, given in results {
     invariant lines.size == at and every i, line in lines {
@@ -124,11 +135,18 @@ fn Statement.of_checked(
 
 // Says which lines go up first. The balancing line comes after those that would go up by themselves
 // and before those that wouldn't, so no other line gives way until it has gone as far as it can.
-fn priorities(values: [Ratio], step: Ratio, rounding: Round, balancing: Int?) -> List<Int> {
+fn line_priorities(values: [Ratio], step: Ratio, rounding: Round, balancing: Int?) -> List<Int> {
+  proved require step.sign() > 0
+
+  claim result == priorities_of(in_steps(values, step), rounding, balancing)
+
   List.filled_by(values.size, at => {
     if balancing is none or balancing == at { return 0 }
     alone = values[at].rounded_steps(step, rounding)
-    step.mul(Ratio.from_integer(alone)).compare(values[at])
+    spec count = alone.value()
+    paid = step.mul(Ratio.from_integer(alone))
+    proof goes_alone(values[at].fraction(), step.fraction(), rounding, count, paid.fraction())
+    paid.compare(values[at])
   })
 }
 
@@ -144,8 +162,7 @@ internal fn Statement.of_shares(
 ) -> Statement {
   proved require sum.fraction().top > 0 and sum.fraction().is_worth(sum_of(fractions(weights)))
 
-  claim result.splits(amount, weights)
-  claim if balancing is none { result.is_rounded(rounding, tender) }
+  claim result.splits(amount, weights) and result.is_balanced(rounding, tender, balancing)
 
   for_weight_one = amount.scale(sum.inverse())
   shares = weights.map(weight => for_weight_one.scale(weight).round(rounding, tender))
@@ -177,10 +194,30 @@ pub spec fn Statement.lists(self, results: [Rounded], currency: Currency) -> Boo
 
 // Whether the payable figures are the ones that these choices call for.
 pub spec fn Statement.is_rounded(self, rounding: Round, tender: Tender) -> Bool {
+  @is_balanced(rounding, tender, none)
+}
+
+// The same, for a statement that may have a balancing line.
+pub spec fn Statement.is_balanced(self, rounding: Round, tender: Tender, balancing: Int?) -> Bool {
   @total.is_rounded(rounding, tender)
     and (every line in @lines { line.is_payable(tender) })
     and @paid_steps(tender).sum() == @total.paid_steps(tender)
-    and is_apportioned(@paid_steps(tender), @exact_steps(tender))
+    and is_apportioned_by(
+      priorities_of(@exact_steps(tender), rounding, balancing),
+      @paid_steps(tender),
+      @exact_steps(tender),
+    )
+}
+
+// With no balancing line, all lines rank alike. With one, the others rank by the way they lean.
+pub spec fn priorities_of(exact: [Fraction], rounding: Round, balancing: Int?) -> [Int] {
+  range_list(0, exact.size)
+    .map(at => if balancing is none or balancing == at { 0 } else { leaning(exact[at], rounding) })
+}
+
+// 1 if the number goes up when it's rounded by itself, -1 if it goes down, and 0 if it's whole.
+pub spec fn leaning(exact: Fraction, rounding: Round) -> Int {
+  whole(exact.rounded(rounding)).minus(exact).top.sign()
 }
 
 // Each line's payable amount, counted in smallest units, or in coins for cash.

@@ -233,6 +233,18 @@ pub fn Total.split_balanced(
   balancing: Int,
   tender: Tender = :account,
 ) -> List<Statement> fails InvalidWeights | NoSuchLine {
+  claim succeeds == (fault_of(weights) is none and 0 <= balancing < weights.size)
+  claim if fails InvalidWeights(reason) { fault_of(weights) == reason }
+  claim if fails NoSuchLine(bad) {
+    fault_of(weights) is none and bad.index == balancing and bad.line_count == weights.size
+  }
+
+  claim if succeeds {
+    result.size == @parts().size and every at, part in @parts() {
+      result[at].splits(part, weights) and result[at].is_balanced(rounding, tender, balancing)
+    }
+  }
+
   sum = checked_sum(weights)
   check_position(balancing, weights.size)
   @parts().map(part => Statement.of_shares(part, weights, sum, rounding, tender, balancing))

@@ -1,8 +1,9 @@
 // Why apportioning reaches its target, and by the best choice.
 part of apportion
 
-spec fn Candidate.stands_for(self, exact: [Fraction]) -> Bool {
+spec fn Candidate.stands_for(self, exact: [Fraction], priorities: [Int]) -> Bool {
   @at < exact.size
+    and priorities.get(@at) == @priority
     and exact[@at].gap().top > 0
     and @gap.fraction().is_worth(exact[@at].gap())
     and @is_negative == (exact[@at].top < 0)
@@ -62,6 +63,7 @@ proof fn rough_order(rough_a: Int, a: Fraction, rough_b: Int, b: Fraction, bit: 
 spec fn Candidate.precedes(self, other: Candidate) -> Bool {
   opaque
 
+  if @priority != other.priority { return @priority > other.priority }
   other.gap.fraction().is_below(@gap.fraction())
     or (@gap == other.gap
       and ((@at < other.at and not @is_negative) or (other.at < @at and other.is_negative)))
@@ -90,12 +92,19 @@ proof fn fits_at(ranked: [Candidate], at: Int, new: Candidate) {
   claim every i in at..ranked.size { not ranked[i].precedes(new) }
 }
 
-proof fn first_ones_are_raised(counts: [Int], exact: [Fraction], ranked: [Candidate], raised: Int) {
+proof fn first_ones_are_raised(
+  counts: [Int],
+  exact: [Fraction],
+  priorities: [Int],
+  ranked: [Candidate],
+  raised: Int,
+) {
   require counts.size == exact.size,
+    priorities.size == exact.size,
     0 <= raised <= ranked.size,
     every value in exact { value.bottom > 0 }
   require ranked.sorted((a, b) => a.precedes(b)),
-    every candidate in ranked { candidate.stands_for(exact) }
+    every candidate in ranked { candidate.stands_for(exact, priorities) }
   require every i in 0..exact.size {
     exact[i].gap().top == 0 or ranked.any(candidate => candidate.at == i)
   }
@@ -104,12 +113,14 @@ proof fn first_ones_are_raised(counts: [Int], exact: [Fraction], ranked: [Candid
     count == exact[i].floor() + (if ranked[..raised].any(first => first.at == i) { 1 } else { 0 })
   }
 
-  claim is_apportioned(counts, exact)
+  claim is_apportioned_by(priorities, counts, exact)
 
   prove every up in 0..exact.size {
     every down in 0..exact.size {
       if exact[up].is_below(whole(counts[up])) and whole(counts[down]).is_below(exact[down]) {
-        deserves_more(up, exact[up], down, exact[down])
+        priorities[up] > priorities[down]
+          or (priorities[up] == priorities[down]
+            and deserves_more(up, exact[up], down, exact[down]))
       }
     }
   } by {
@@ -117,15 +128,16 @@ proof fn first_ones_are_raised(counts: [Int], exact: [Fraction], ranked: [Candid
     if ranked[..raised].find_where(first => first.at == up) is some(a)
         and ranked.find_where(other => other.at == down) is some(b) {
       order_is_strict(ranked[a], ranked[b], ranked[b])
-      order_is_deserved(ranked[a], ranked[b], exact)
+      order_is_deserved(ranked[a], ranked[b], exact, priorities)
     }
   }
 }
 
-proof fn order_is_deserved(a: Candidate, b: Candidate, exact: [Fraction]) {
-  require a.stands_for(exact), b.stands_for(exact), a.precedes(b)
+proof fn order_is_deserved(a: Candidate, b: Candidate, exact: [Fraction], priorities: [Int]) {
+  require a.stands_for(exact, priorities), b.stands_for(exact, priorities), a.precedes(b)
 
-  claim deserves_more(a.at, exact[a.at], b.at, exact[b.at])
+  claim a.priority >= b.priority
+  claim if a.priority == b.priority { deserves_more(a.at, exact[a.at], b.at, exact[b.at]) }
 }
 
 // If two choices have the same sum, one that's higher at one place is lower at another.
@@ -149,8 +161,10 @@ proof fn larger_sum(counts: [Int], other: [Int]) {
 }
 
 // Only one choice with a given sum is apportioned.
-proof fn one_choice(counts: [Int], other: [Int], exact: [Fraction], up: Int) {
-  require is_apportioned(counts, exact), is_apportioned(other, exact), counts.sum() == other.sum()
+proof fn one_choice(counts: [Int], other: [Int], exact: [Fraction], priorities: [Int], up: Int) {
+  require is_apportioned_by(priorities, counts, exact),
+    is_apportioned_by(priorities, other, exact),
+    counts.sum() == other.sum()
   require 0 <= up < exact.size
 
   claim counts[up] <= other[up]
@@ -177,14 +191,17 @@ proof fn two_neighbors(exact: Fraction, low: Int, high: Int) {
 internal proof fn opposite_counts(
   refund: [Int],
   refund_exact: [Fraction],
+  refund_priorities: [Int],
   charge: [Int],
   exact: [Fraction],
+  priorities: [Int],
 ) {
-  require is_apportioned(refund, refund_exact),
-    is_apportioned(charge, exact),
+  require is_apportioned_by(refund_priorities, refund, refund_exact),
+    is_apportioned_by(priorities, charge, exact),
     refund.sum() == -charge.sum()
   require refund_exact.size == exact.size,
     every at in 0..exact.size { refund_exact[at] == exact[at].negated() }
+  require every at in 0..exact.size { refund_priorities[at] == -priorities[at] }
 
   claim every at in 0..exact.size { refund[at] == -charge[at] }
 
@@ -194,7 +211,9 @@ internal proof fn opposite_counts(
   prove every up in 0..exact.size {
     every down in 0..exact.size {
       if exact[up].is_below(whole(other[up])) and whole(other[down]).is_below(exact[down]) {
-        deserves_more(up, exact[up], down, exact[down])
+        priorities[up] > priorities[down]
+          or (priorities[up] == priorities[down]
+            and deserves_more(up, exact[up], down, exact[down]))
       }
     }
   } by {
@@ -204,8 +223,8 @@ internal proof fn opposite_counts(
   }
 
   prove every at in 0..exact.size { other[at] == charge[at] } by {
-    one_choice(other, charge, exact, at)
-    one_choice(charge, other, exact, at)
+    one_choice(other, charge, exact, priorities, at)
+    one_choice(charge, other, exact, priorities, at)
   }
 }
 

@@ -281,3 +281,9 @@ internal proof fn same_rest(a: Fraction, rest: Fraction, other_a: Fraction, othe
 
   worth_chain(rest, a.plus(rest).minus(a), other_a.plus(other_rest).minus(other_a))
 }
+
+internal proof fn one_rounding(exact: Fraction, count: Int, rounding: Round) {
+  require big.is_rounded_quotient(count, exact.top, exact.bottom, rounding)
+
+  claim count == exact.rounded(rounding)
+}

@@ -19,6 +19,19 @@ proof fn sum_in_steps(values: [Ratio], step: Ratio, sum: Ratio, target: Int) {
   fraction.equally_near(sum.fraction().times(factor), sum_of(in_steps(values, step)), target)
 }
 
+proof fn goes_alone(value: Fraction, step: Fraction, rounding: Round, count: Int, paid: Fraction) {
+  spec exact = value.times(step.inverse())
+
+  require value.bottom > 0, step.top > 0, paid.is_worth(step.times(whole(count)))
+  require big.is_rounded_quotient(count, exact.top, exact.bottom, rounding)
+
+  claim leaning(exact, rounding) == paid.minus(value).top.sign()
+
+  fraction.one_rounding(exact, count, rounding)
+  fraction.same_order(paid, step.times(whole(count)), value)
+  fraction.same_order(paid.negated(), step.times(whole(count)).negated(), value.negated())
+}
+
 proof fn lines_add_up(total: Rounded, lines: [Rounded], tender: Tender) {
   spec exact = sum_of(lines.map(line => line.exact.fraction()))
   spec paid = sum_of(lines.map(line => line.payable.fraction()))
@@ -87,8 +100,10 @@ internal proof fn opposite_lines_undo(
   charge: Statement,
   rounding: Round,
   tender: Tender,
+  balancing: Int?,
 ) {
-  require refund.is_rounded(mirrored(rounding), tender), charge.is_rounded(rounding, tender)
+  require refund.is_balanced(mirrored(rounding), tender, balancing),
+    charge.is_balanced(rounding, tender, balancing)
   require refund.total.exact.currency == charge.total.exact.currency,
     refund.lines.size == charge.lines.size
   require every at, line in refund.lines { is_opposite(line.exact, charge.lines[at].exact) }
@@ -119,11 +134,19 @@ internal proof fn opposite_lines_undo(
     opposite_steps(refund.lines[at].exact, charge.lines[at].exact, tender)
   }
 
+  spec priorities = priorities_of(charge.exact_steps(tender), rounding, balancing)
+  spec refund_priorities = priorities_of(refund.exact_steps(tender), mirrored(rounding), balancing)
+  prove every at in 0..charge.lines.size { refund_priorities[at] == -priorities[at] } by {
+    opposite_leaning(charge.exact_steps(tender)[at], rounding)
+  }
+
   apportion.opposite_counts(
     refund.paid_steps(tender),
     refund.exact_steps(tender),
+    refund_priorities,
     charge.paid_steps(tender),
     charge.exact_steps(tender),
+    priorities,
   )
   prove every at, line in refund.lines { undoes_line(line, charge.lines[at]) } by {
     prove refund.paid_steps(tender)[at] == -charge.paid_steps(tender)[at]
@@ -150,6 +173,19 @@ proof fn rounds_to_opposite(refund: Int, charge: Int, exact: Fraction, rounding:
   require big.is_rounded_quotient(refund, -exact.top, exact.bottom, mirrored(rounding))
 
   claim refund == -charge
+}
+
+proof fn opposite_leaning(exact: Fraction, rounding: Round) {
+  require exact.bottom > 0
+
+  claim leaning(exact.negated(), mirrored(rounding)) == -leaning(exact, rounding)
+
+  rounds_to_opposite(
+    exact.negated().rounded(mirrored(rounding)),
+    exact.rounded(rounding),
+    exact,
+    rounding,
+  )
 }
 
 proof fn opposite_figures(refund: Rounded, charge: Rounded, tender: Tender) {
