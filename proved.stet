@@ -199,3 +199,79 @@ pub proof fn refund_undoes_split(
   statement.opposite_shares(refunded, charged, amount.neg(), amount, weights)
   statement.opposite_lines_undo(refunded, charged, rounding, tender, none)
 }
+
+// Naming a balancing line never changes a statement's total.
+pub proof fn balancing_keeps_the_total(
+  results: [Rounded],
+  currency: Currency,
+  rounding: Round,
+  balancing: Int,
+  tender: Tender,
+) {
+  require 0 <= balancing < results.size, every given in results { given.exact.currency == currency }
+
+  spec plain = Statement.of(results, currency, rounding, tender)
+  spec balanced = Statement.balanced(results, currency, rounding, balancing, tender)
+
+  claim balanced.total == plain.total
+
+  statement.same_exact_total(balanced, plain, results, currency)
+  statement.same_figures(balanced.total, plain.total, rounding, tender)
+}
+
+// Nor a split's.
+pub proof fn balancing_keeps_a_splits_total(
+  amount: Amount,
+  weights: [Ratio],
+  rounding: Round,
+  balancing: Int,
+  tender: Tender,
+) {
+  require fault_of(weights) is none, 0 <= balancing < weights.size
+
+  spec plain = amount.split(weights, rounding, tender)
+  spec balanced = amount.split_balanced(weights, rounding, balancing, tender)
+
+  claim balanced.total == plain.total
+
+  statement.same_figures(balanced.total, plain.total, rounding, tender)
+}
+
+// A full refund that names the same balancing line undoes each line too.
+pub proof fn refund_undoes_balanced_statement(
+  charges: [Rounded],
+  refunds: [Rounded],
+  currency: Currency,
+  rounding: Round,
+  balancing: Int,
+  tender: Tender,
+) {
+  require refunds.size == charges.size, 0 <= balancing < charges.size
+  require every charge in charges { charge.exact.currency == currency }
+  require every at, refund in refunds { is_opposite(refund.exact, charges[at].exact) }
+
+  spec charged = Statement.balanced(charges, currency, rounding, balancing, tender)
+  spec refunded = Statement.balanced(refunds, currency, mirrored(rounding), balancing, tender)
+
+  claim undoes(refunded, charged)
+
+  statement.opposite_lines_undo(refunded, charged, rounding, tender, balancing)
+}
+
+pub proof fn refund_undoes_balanced_split(
+  amount: Amount,
+  weights: [Ratio],
+  rounding: Round,
+  balancing: Int,
+  tender: Tender,
+) {
+  require fault_of(weights) is none, 0 <= balancing < weights.size
+
+  spec charged = amount.split_balanced(weights, rounding, balancing, tender)
+  spec refunded = amount.neg().split_balanced(weights, mirrored(rounding), balancing, tender)
+
+  claim undoes(refunded, charged)
+
+  statement.opposite_shares(refunded, charged, amount.neg(), amount, weights)
+  statement.opposite_lines_undo(refunded, charged, rounding, tender, balancing)
+}

@@ -1,4 +1,4 @@
-// Why a statement's lines add up, and why a refund undoes them.
+// Why a statement's lines add up, why a refund undoes them, and why it has only one total.
 part of statement
 
 proof fn sum_in_steps(values: [Ratio], step: Ratio, sum: Ratio, target: Int) {
@@ -228,4 +228,43 @@ internal proof fn opposite_shares(
       charge.lines[at].exact.fraction().negated(),
     )
   }
+}
+
+internal proof fn same_exact_total(
+  a: Statement,
+  b: Statement,
+  results: [Rounded],
+  currency: Currency,
+) {
+  require a.lists(results, currency), b.lists(results, currency)
+
+  claim a.total.exact == b.total.exact
+
+  spec terms = a.lines.map(line => line.exact.fraction())
+  prove terms == b.lines.map(line => line.exact.fraction())
+  fraction.worth_chain(a.total.exact.fraction(), sum_of(terms), b.total.exact.fraction())
+  a.total.exact.value.equals_by_value(b.total.exact.value)
+}
+
+internal proof fn same_figures(a: Rounded, b: Rounded, rounding: Round, tender: Tender) {
+  require a.exact == b.exact, a.exchanges == b.exchanges
+  require a.is_rounded(rounding, tender), b.is_rounded(rounding, tender)
+
+  claim a == b
+
+  spec step = a.exact.currency.step(tender).fraction()
+  spec (paid, left) = (b.payable.fraction(), b.remainder.fraction())
+  fraction.one_rounding(a.exact.in_steps(tender), a.paid_steps(tender), rounding)
+  fraction.one_rounding(a.exact.in_steps(tender), b.paid_steps(tender), rounding)
+  fraction.made_of_steps(a.payable.fraction(), step)
+  fraction.made_of_steps(paid, step)
+  fraction.worth_chain(a.payable.fraction(), step.times(whole(a.paid_steps(tender))), paid)
+  fraction.worth_chain(
+    a.payable.fraction().plus(a.remainder.fraction()),
+    a.exact.fraction(),
+    paid.plus(left),
+  )
+  fraction.same_rest(a.payable.fraction(), a.remainder.fraction(), paid, left)
+  a.payable.value.equals_by_value(b.payable.value)
+  a.remainder.value.equals_by_value(b.remainder.value)
 }
