@@ -7,7 +7,7 @@ import ./quote { Quote }
 import ./rates { NoQuote, Rates, round_trip_rates }
 import ./ratio { Ratio }
 import ./rounded { Rounded }
-import ./statement { Statement, is_opposite, mirrored, undoes }
+import ./statement { Statement, giving_way, is_opposite, mirrored, undoes }
 import ./total { Total }
 import ./weights { fault_of }
 
@@ -274,4 +274,53 @@ pub proof fn refund_undoes_balanced_split(
 
   statement.opposite_shares(refunded, charged, amount.neg(), amount, weights)
   statement.opposite_lines_undo(refunded, charged, rounding, tender, balancing)
+}
+
+// Whenever the difference is less than a unit or coin from the balancing line's exact amount, that
+// line takes it, and every other line is rounded by itself in the way named.
+pub proof fn balancing_line_takes_the_difference(
+  made: Statement,
+  rounding: Round,
+  balancing: Int,
+  tender: Tender,
+) {
+  require 0 <= balancing < made.lines.size, made.is_balanced(rounding, tender, balancing)
+
+  spec alone = made.exact_steps(tender).map(exact => exact.rounded(rounding))
+  spec difference = made.total.paid_steps(tender) - (alone.sum() - alone[balancing])
+
+  require made.exact_steps(tender)[balancing].is_near(difference)
+
+  claim made.lines[balancing].paid_steps(tender) == difference
+  claim every at, line in made.lines { at == balancing or line.is_rounded(rounding, tender) }
+
+  spec asked = alone.with_item_at(balancing, difference)
+  statement.none_gives_way(
+    made.paid_steps(tender),
+    asked,
+    made.exact_steps(tender),
+    rounding,
+    balancing,
+  )
+  prove every at, line in made.lines { line.paid_steps(tender) == asked[at] }
+}
+
+// In any case, no other way to pay the lines, each just below or just above its exact amount, adds
+// up and takes fewer of the other lines from their own rounding.
+pub proof fn fewest_lines_give_way(
+  made: Statement,
+  rounding: Round,
+  balancing: Int,
+  tender: Tender,
+  other: [Int],
+) {
+  spec exact = made.exact_steps(tender)
+
+  require made.is_balanced(rounding, tender, balancing)
+  require is_choice(other, exact), other.sum() == made.total.paid_steps(tender)
+
+  claim giving_way(made.paid_steps(tender), exact, rounding, balancing).sum()
+    <= giving_way(other, exact, rounding, balancing).sum()
+
+  statement.fewest_give_way(made.paid_steps(tender), other, exact, rounding, balancing)
 }

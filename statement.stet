@@ -1,9 +1,9 @@
 // A total, and lines that add up to it.
-part proofs/statement
+part proofs/balancing, proofs/statement
 
 import big
 import ./amount { Amount }
-import ./apportion { apportion, in_steps, is_apportioned_by }
+import ./apportion { apportion, in_steps, is_apportioned_by, is_choice }
 import ./currency { Currency, Tender }
 import ./divisors
 import ./fraction { Fraction, sum_of, whole }
@@ -218,6 +218,13 @@ pub spec fn priorities_of(exact: [Fraction], rounding: Round, balancing: Int?) -
 // 1 if the number goes up when it's rounded by itself, -1 if it goes down, and 0 if it's whole.
 pub spec fn leaning(exact: Fraction, rounding: Round) -> Int {
   whole(exact.rounded(rounding)).minus(exact).top.sign()
+}
+
+// 1 for each line, other than the balancing one, that isn't paid as it would be by itself, or
+// else 0.
+pub spec fn giving_way(paid: [Int], exact: [Fraction], rounding: Round, balancing: Int) -> [Int] {
+  range_list(0, exact.size)
+    .map(at => if at == balancing or paid.get(at) == exact[at].rounded(rounding) { 0 } else { 1 })
 }
 
 // Each line's payable amount, counted in smallest units, or in coins for cash.

@@ -1,0 +1,112 @@
+// Why the priorities spare as many lines as they can.
+part of statement
+
+// The lines that give way all go in one direction, and the balancing line has gone as far that way
+// as it can. So a choice that spares one of them has to move another.
+internal proof fn fewest_give_way(
+  paid: [Int],
+  other: [Int],
+  exact: [Fraction],
+  rounding: Round,
+  balancing: Int,
+) {
+  require is_apportioned_by(priorities_of(exact, rounding, balancing), paid, exact)
+  require is_choice(other, exact), other.sum() == paid.sum()
+
+  spec ours = giving_way(paid, exact, rounding, balancing)
+  spec theirs = giving_way(other, exact, rounding, balancing)
+
+  claim ours.sum() <= theirs.sum()
+
+  if ours.find(1) is some(moved) {
+    spec is_up = paid[moved] > exact[moved].rounded(rounding)
+    spec (high, low) = if is_up { (paid, other) } else { (other, paid) }
+    prove every at in 0..exact.size { ours[at] - theirs[at] <= high[at] - low[at] } by {
+      same_direction(paid, exact, rounding, balancing, moved, at, other[at])
+    }
+
+    sum_of_differences(ours, theirs, high, low)
+  } else {
+    sum_of_differences(ours, theirs, paid, paid)
+  }
+}
+
+proof fn same_direction(
+  paid: [Int],
+  exact: [Fraction],
+  rounding: Round,
+  balancing: Int,
+  moved: Int,
+  at: Int,
+  other: Int,
+) {
+  require is_apportioned_by(priorities_of(exact, rounding, balancing), paid, exact)
+  require 0 <= moved < exact.size, 0 <= at < exact.size, exact[at].is_near(other)
+  require moved != balancing, paid[moved] != exact[moved].rounded(rounding)
+
+  spec alone = exact[at].rounded(rounding)
+  spec start = if at == balancing { other } else { alone }
+
+  claim if paid[moved] > exact[moved].rounded(rounding) {
+    paid[at] >= start
+  } else {
+    paid[at] <= start
+  }
+
+  claim (other - alone).abs() <= 1
+
+  prove priorities_of(exact, rounding, balancing)[moved] == leaning(exact[moved], rounding)
+  prove priorities_of(exact, rounding, balancing)[at]
+    == if at == balancing { 0 } else { leaning(exact[at], rounding) }
+  either_side(exact[moved], paid[moved], exact[moved].rounded(rounding))
+  either_side(exact[at], paid[at], start)
+  either_side(exact[at], other, alone)
+}
+
+proof fn either_side(exact: Fraction, a: Int, b: Int) {
+  require exact.is_near(a), exact.is_near(b)
+
+  claim if a < b {
+    b == a + 1 and whole(a).is_below(exact) and exact.is_below(whole(b))
+  }
+
+  claim if b < a {
+    a == b + 1 and whole(b).is_below(exact) and exact.is_below(whole(a))
+  }
+}
+
+proof fn sum_of_differences(a: [Int], b: [Int], high: [Int], low: [Int]) {
+  require b.size == a.size, high.size == a.size, low.size == a.size
+  require every at in 0..a.size { a[at] - b[at] <= high[at] - low[at] }
+  decreases a.size
+
+  claim a.sum() - b.sum() <= high.sum() - low.sum()
+
+  last = a.size - 1
+  if last >= 0 {
+    sum_of_differences(a[..last], b[..last], high[..last], low[..last])
+  }
+}
+
+internal proof fn none_gives_way(
+  paid: [Int],
+  asked: [Int],
+  exact: [Fraction],
+  rounding: Round,
+  balancing: Int,
+) {
+  require is_apportioned_by(priorities_of(exact, rounding, balancing), paid, exact)
+  require 0 <= balancing < exact.size, is_choice(asked, exact), asked.sum() == paid.sum()
+  require every at in 0..exact.size { at == balancing or asked[at] == exact[at].rounded(rounding) }
+
+  claim paid == asked
+
+  spec ours = giving_way(paid, exact, rounding, balancing)
+  fewest_give_way(paid, asked, exact, rounding, balancing)
+  prove giving_way(asked, exact, rounding, balancing).sum() == 0
+  prove every at in 0..exact.size { at == balancing or paid[at] == asked[at] } by {
+    prove ours[at] == 0
+  }
+
+  prove paid == asked.with_item_at(balancing, paid[balancing])
+}
