@@ -37,6 +37,13 @@ fn main() {
   // A split is the statement of an amount's shares.
   discount = Amount.parse("10", usd).split([Ratio(1, 1), Ratio(2, 1)], :half_even)
   Console.print("{discount.lines.map(line => line.payable)}")  // [3.33 USD, 6.67 USD]
+
+  // In this order the shipping line takes the odd cent, so each item keeps its price of 10.85.
+  item = rates.convert(Amount.parse("10.05", eur), usd, :half_even)
+  shipping = rates.convert(Amount.parse("4.90", eur), usd, :half_even)
+  order = Statement.balanced([item, item, shipping], usd, :half_even, balancing: 2)
+  Console.print("{order.lines.map(line => line.payable)}")  // [10.85 USD, 10.85 USD, 5.30 USD]
+  Console.print("{order.total.payable}")  // 27.00 USD
 }
 ```
 
@@ -48,18 +55,20 @@ demo/main.stet is an expense report to start from. Build it with `stet build dem
 |-|-|-|
 | `Ratio` | An exact fraction | `Ratio(1, 3)`, `parse("0.0825")`, `add`, `sub`, `mul`, `div`, `neg`, `compare`, `sign` |
 | `Currency` | A code, a smallest unit and a smallest coin | `Currency(code, unit, cash_unit)` |
-| `Amount` | An exact `value` in one `currency` | `parse`, `from_units`, `to_units`, `add`, `sub`, `neg`, `scale`, `compare`, `round`, `split` |
-| `Total` | A figure for each currency | `Total()`, `of`, `get`, `parts`, `is_zero`, `scale`, `round`, `split`, and in place `add`, `sub`, `add_total` |
+| `Amount` | An exact `value` in one `currency` | `parse`, `from_units`, `to_units`, `add`, `sub`, `neg`, `scale`, `compare`, `round`, `split`, `split_balanced` |
+| `Total` | A figure for each currency | `Total()`, `of`, `get`, `parts`, `is_zero`, `scale`, `round`, `split`, `split_balanced`, and in place `add`, `sub`, `add_total` |
 | `Quote` | A dealer's two rates for a pair | `Quote(base, counter, buy, sell)`, `parse`, `exchange` |
 | `Rates` | The latest quote for each pair | `Rates()`, `put`, `get`, `remove`, `convert`, `convert_total` |
 | `Rounded` | What `round` and each conversion return | `payable`, `remainder`, `exact`, `exchanges`, `quotes()` |
-| `Statement` | A `total`, and `lines` that add up to it, each a `Rounded` | `Statement.of(results, currency, rounding)` |
+| `Statement` | A `total`, and `lines` that add up to it, each a `Rounded` | `Statement.of(results, currency, rounding)`, `Statement.balanced(results, currency, rounding, balancing)` |
 
 - **Rounding.** You always name the way: `:half_even`, `:half_up`, `:half_down`, `:up` (away from zero), `:down`, `:ceiling` or `:floor`. Pass `:cash` after it to round to the smallest coin. To carry on without a rounding, use a result's `exact`.
 - **Sides.** In a quote for EUR/USD, `buy` is the dollars that the dealer pays for a euro, and `sell` is the dollars that it charges for one. So euros become dollars by multiplying by `buy`, and dollars become euros by dividing by `sell`. If you have one rate, give it twice.
 - **Routes.** A conversion is direct, or goes through the currency that you name with `via`. It never looks for another way, and fails with `NoQuote`. Neither a middle currency nor the parts of a converted total are rounded.
-- **Statements.** The results may come from any boards, or from other statements, and only their exact amounts and exchanges count. The way of rounding applies to the total alone, so even with `:floor` a line can go up. Each line goes to the unit or coin just below or just above its exact amount, so that the lines add up and move least in all. In a tie, the earlier line goes away from zero. A result in another currency fails with `WrongCurrency`.
+- **Statements.** The results may come from any boards, or from other statements, and only their exact amounts and exchanges count. With no balancing line, the way of rounding applies to the total alone, so even with `:floor` a line can go up. Each line goes to the unit or coin just below or just above its exact amount, so that the lines add up and move least in all. In a tie, the earlier line goes away from zero. A result in another currency fails with `WrongCurrency`.
 - **Splits.** Weights are ratios, and needn't sum to one. `Total.split` gives one statement for each part, with no quote. A split fails with `InvalidWeights`: `:empty`, `:negative(index)` or `:all_zero`. The index in a refusal counts from 0, and its message counts from 1. Shares are exact, so each is about as long as the sum of the weights, and thousands of different denominators among those cost time and memory.
+- **Balancing lines.** `Statement.balanced` and `split_balanced` take the index of one line, from 0. The total is the same as without it. Each other line is rounded by itself in the way named, and that line takes the difference, in every currency of a total. An index that names no line fails with `NoSuchLine`, unless a currency or the weights are wrong too.
+- **A balancing line can't always take it all.** Like any line, it stays less than one unit or coin from its exact amount. So one that's already whole, such as shipping of exactly 5.00 USD, doesn't move. What it can't take goes to as few other lines as possible, so an item's figure can still change. To find such an item, compare its line's `payable` with that of `line.exact.round(...)`.
 - **Refunds.** A negative amount is a refund. It uses the same side of a quote as its charge, and so cancels it exactly.
 - **Declare each currency once.** Two declarations of one code that differ in a unit or a coin are two currencies. They print alike and can't share quotes, so a refusal can read "there's no quote between EUR and USD" while the board has a EUR/USD quote.
 - **Text.** Numbers are read and printed as `-12.50` or `1/3`, with no separators or exponents. To save a remainder, save the text of its `value`. There's no limit on digits, and the time grows with their square, so limit the length of text from strangers.
@@ -81,16 +90,19 @@ For amounts of any size:
 - `quotes()` lists the quotes of those exchanges and no others, once each, in the order of first use.
 - Changing a positive amount there and back never gains anything, whether by one quote or by `convert`, directly or through the same middle currency both ways. That holds of the exact amounts, and of the payable ones if `convert` rounds both with `:floor`.
 - Putting or removing a quote changes that pair alone.
-- A statement has a line for each result, in order, with that result's exact amount and exchanges. Its total is their exact sum, rounded in the way that you named, and shows all of their exchanges in order. It's refused exactly when a result is in another currency, and the refusal holds the first one's index and both currencies.
+- A statement has a line for each result, in order, with that result's exact amount and exchanges. Its total is their exact sum, rounded in the way that you named, and shows all of their exchanges in order. With no balancing line, it's refused exactly when a result is in another currency, and the refusal holds the first one's index and both currencies.
 - In a statement or a split, the lines' payable figures add up to the payable total, and their remainders to its remainder. Every line can be paid, and is less than one unit or coin from its exact amount, so a whole one doesn't move.
-- No other such choice of lines has a smaller sum of remainders, ignoring signs. If one has the same sum, it's nearer to zero at the first line where they differ.
-- A full refund undoes each line: negating a statement's amounts, or an amount that's split, negates every figure, with `:floor` and `:ceiling` swapped.
-- A split's exact lines are the amount times each weight, divided by the weights' sum, and its exact total is the amount. A total's split does that for each part in order. A split is refused exactly when its weights are bad, with the right reason.
+- With no balancing line, no other such choice of lines has a smaller sum of remainders, ignoring signs. If one has the same sum, it's nearer to zero at the first line where they differ.
+- Naming a balancing line never changes the total of a statement, or of an amount's split.
+- If the difference is less than one unit or coin from the balancing line's exact amount, that line takes it, and every other line is rounded by itself in the way that you named. In any case, no other such choice of lines takes fewer of the others from their own rounding.
+- A full refund undoes each line: negating a statement's amounts, or an amount that's split, negates every figure, with `:floor` and `:ceiling` swapped. That holds with a balancing line too, if both name the same one.
+- A split's exact lines are the amount times each weight, divided by the weights' sum, and its exact total is the amount. A total's split does that for each part in order. With no balancing line, a split is refused exactly when its weights are bad, with the right reason.
+- A call that names a balancing line is refused for those same reasons first, and otherwise exactly when its index names no line. That refusal holds the index and the number of lines.
 
 Where the proofs stop:
 - They're about calls that return, and they rely on the claims of Stet's `big` package. They say nothing about time or memory.
 - A trip there and back can gain if a payment is rounded up, or if it comes back another way, since quotes aren't checked against each other. The rule is about amounts that aren't negative: a refund shrinks toward zero just as its charge does.
 
-Whether a number prints as a decimal or a fraction, and with how many places, is only tested. So is the text of a total, a quote, an exchange or a refusal. The tests also compare arithmetic and conversions with separate models, on small numbers and on those of hundreds of digits, and run 200,000 lines in 200 currencies. They compare statements and splits with a model that tries every choice, and time them on 100,000 lines.
+Whether a number prints as a decimal or a fraction, and with how many places, is only tested. So is the text of a total, a quote, an exchange or a refusal. When a balancing line can't take it all, it's only tested that the lines which take the rest leave the least sum of remainders. The tests also compare arithmetic and conversions with separate models, on small numbers and on those of hundreds of digits, and run 200,000 lines in 200 currencies. They compare statements and splits with a model that tries every choice, and time them on 100,000 lines.
 
 Checked at run time: `Ratio.inverse` panics on zero, and `exact_steps` and `rounded_steps` on a step that isn't positive. The package's own calls are proved never to do that. It also has six `panic` calls that only a bug in it could reach: five for a division by zero, and one for a quote that's stored under the wrong pair.
