@@ -26,8 +26,6 @@ internal proof fn fewest_give_way(
     }
 
     sum_of_differences(ours, theirs, high, low)
-  } else {
-    sum_of_differences(ours, theirs, paid, paid)
   }
 }
 
@@ -54,25 +52,6 @@ proof fn same_direction(
   }
 
   claim (other - alone).abs() <= 1
-
-  prove priorities_of(exact, rounding, balancing)[moved] == leaning(exact[moved], rounding)
-  prove priorities_of(exact, rounding, balancing)[at]
-    == if at == balancing { 0 } else { leaning(exact[at], rounding) }
-  either_side(exact[moved], paid[moved], exact[moved].rounded(rounding))
-  either_side(exact[at], paid[at], start)
-  either_side(exact[at], other, alone)
-}
-
-proof fn either_side(exact: Fraction, a: Int, b: Int) {
-  require exact.is_near(a), exact.is_near(b)
-
-  claim if a < b {
-    b == a + 1 and whole(a).is_below(exact) and exact.is_below(whole(b))
-  }
-
-  claim if b < a {
-    a == b + 1 and whole(b).is_below(exact) and exact.is_below(whole(a))
-  }
 }
 
 proof fn sum_of_differences(a: [Int], b: [Int], high: [Int], low: [Int]) {
@@ -101,12 +80,6 @@ internal proof fn none_gives_way(
 
   claim paid == asked
 
-  spec ours = giving_way(paid, exact, rounding, balancing)
   fewest_give_way(paid, asked, exact, rounding, balancing)
-  prove giving_way(asked, exact, rounding, balancing).sum() == 0
-  prove every at in 0..exact.size { at == balancing or paid[at] == asked[at] } by {
-    prove ours[at] == 0
-  }
-
-  prove paid == asked.with_item_at(balancing, paid[balancing])
+  prove every at in 0..exact.size { at == balancing or paid[at] == asked[at] }
 }

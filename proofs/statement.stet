@@ -257,13 +257,7 @@ internal proof fn same_figures(a: Rounded, b: Rounded, rounding: Round, tender: 
   fraction.one_rounding(a.exact.in_steps(tender), a.paid_steps(tender), rounding)
   fraction.one_rounding(a.exact.in_steps(tender), b.paid_steps(tender), rounding)
   fraction.made_of_steps(a.payable.fraction(), step)
-  fraction.made_of_steps(paid, step)
   fraction.worth_chain(a.payable.fraction(), step.times(whole(a.paid_steps(tender))), paid)
-  fraction.worth_chain(
-    a.payable.fraction().plus(a.remainder.fraction()),
-    a.exact.fraction(),
-    paid.plus(left),
-  )
   fraction.same_rest(a.payable.fraction(), a.remainder.fraction(), paid, left)
   a.payable.value.equals_by_value(b.payable.value)
   a.remainder.value.equals_by_value(b.remainder.value)
