@@ -1,0 +1,19 @@
+# Reviews
+
+## 2027-01-06, at 82c4512: no bug found
+
+Tried, through callers that aren't committed:
+- 56,000 random calls against a separate model in Python's fractions, which tries every choice of lines. They covered changing quotes, conversions, totals, statements and splits, with and without a balancing line. They used all seven roundings, cash, mixed signs, ties, near ties down to 2^-130, numbers of 90 digits, units such as 1/240, and two currencies with one code. Every figure, exchange, quote and refusal matched, as text.
+- README's example in a new project, malformed numbers, the limits of `to_units`, a ratio of 20,000 digits in JSON, and a total added to itself. All were right.
+- Speed. A statement of 200,000 tied lines, one of 100,000 receipts at 1,825 rates, and converting a total of 10,000 currencies each took under a second.
+
+### For the owner to decide
+README.md or NOTES.md names each of these gaps. I saw each one, and each could hurt a user. The worst is first.
+
+1. **A balancing line often doesn't take the odd cent, and the call doesn't say so.** This is the open question in NOTES.md: the ticket clashes with the rule that every line stays less than one unit from its exact amount.
+   - Two items of exactly 10.854 USD, with shipping of 5.00 balancing, half-even, give 10.86, 10.85 and 5.00. The ticket's words give 10.85, 10.85 and 5.01. So a shop with flat shipping still has the very complaint in the ticket.
+   - 100 USD split six equal ways, half-even, with the first share balancing, gives 16.66, four of 16.67, and 16.66. The ticket's words give 16.65 and five of 16.67.
+2. **A trip there and back can gain.** With EUR/USD at 1.08 and 1.10, EUR/CHF at 0.93 and 0.96, and USD/CHF at 0.80 and 0.82, 100 USD becomes 84.54 CHF through euros, and then 103.09 USD directly, both rounded by floor. With EUR/JPY at 156 and 160, half-even, 1 JPY becomes 0.01 EUR and then 2 JPY.
+3. **A debt that's held as a negative amount is converted as a refund.** At EUR/USD 1.08 and 1.10, -100 EUR is -108.00 USD, though buying those euros costs 110.00. Changed back, it's -98.18 EUR.
+4. **Forgetting the coin declares another currency.** If a total holds 10 CHF, declared with a coin of 0.05, `get` of a CHF declared without one answers 0.00 CHF, with no refusal.
+5. **Adding up long shares in a `Total` is slow.** I converted 100,000 receipts from EUR to USD, at 1,825 selling rates of six digits for USD/EUR, and split 1,234,567.89 USD by their exact values, which took 8 s. `Total.of` the lines' remainders then took 103 s, where `Statement.of` found the same sum in 6 s. The exact shares took as long to add, and the remainders as long to print. README warns that such shares cost time, but only under splits.
