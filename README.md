@@ -75,29 +75,39 @@ demo/main.stet is an expense report to start from. Build it with `stet build dem
 
 ## What's proved
 
-For amounts of any size:
-- Fractions are always in lowest terms. So `==` on ratios and amounts goes by value, and two declarations are one currency exactly when their codes and the values of both units agree.
+These hold for amounts of any size.
+
+Numbers, amounts and totals:
+- Ratios are always in lowest terms. So `==` on ratios and amounts goes by value, and two declarations are one currency exactly when their codes and the values of both units agree.
 - `Ratio.parse` accepts exactly the decimals and fractions, and gives the number that was written.
 - A printed ratio reads back as the same number. An amount prints as its exact value, a space and its currency's code.
 - A declared currency has the code and units that you gave, a parsed amount has that value and currency, and a quote has that pair and those two rates. Each is refused exactly when it isn't valid, and for a reason that's true of it.
 - Adding, subtracting or comparing two amounts fails exactly when their currencies differ, and the failure holds those two. Adding to a total changes only that currency's figure.
 - Two totals are equal exactly when they hold the same of every currency, and then they list the same parts in the same order: by code, then the larger unit, then the larger coin.
 - Sums, differences and scaling are exact, for amounts and for totals.
+
+Rounding and conversion:
 - The payable amount plus the remainder is the exact amount, all in one currency.
-- The payable amount is a whole number of smallest units, and of smallest coins for cash. The remainder is less than one such unit or coin. Except on a statement's line, it's rounded in the way that you named.
+- The payable amount is a whole number of smallest units, and of smallest coins for cash. The remainder is less than one such unit or coin. The payable amount is rounded in the way that you named, except on a line of a statement or a split.
 - A conversion multiplies by `buy` from the base currency and divides by `sell` to it. It's refused exactly when a quote on its way is missing, and the refusal names such a pair. A converted total is the exact sum of its converted parts.
-- The exchanges shown for one amount use the board's quotes, and lead from that amount to the exact result, through the middle currency that you named and no other. Those shown for a total do that for each part in turn, with none left over, and what they bring in adds up to the exact result.
+- The exchanges shown for one amount use the board's quotes, and lead from that amount to the exact result, through the middle currency that you named and no other. An amount that's already in the target currency has none. Those shown for a total do that for each part in turn, with none left over, and what they bring in adds up to the exact result.
 - `quotes()` lists the quotes of those exchanges and no others, once each, in the order of first use.
-- Changing a positive amount there and back never gains anything, whether by one quote or by `convert`, directly or through the same middle currency both ways. That holds of the exact amounts, and of the payable ones if `convert` rounds both with `:floor`.
+- Changing a positive amount there and back at the same quotes never gains anything, whether by one quote or by `convert`, directly or through the same middle currency both ways. That holds of the exact amounts, and of the payable ones if `convert` rounds both with `:floor`.
 - Putting or removing a quote changes that pair alone.
-- A statement has a line for each result, in order, with that result's exact amount and exchanges. Its total is their exact sum, rounded in the way that you named, and shows all of their exchanges in order. With no balancing line, it's refused exactly when a result is in another currency, and the refusal holds the first one's index and both currencies.
-- In a statement or a split, the lines' payable figures add up to the payable total, and their remainders to its remainder. Every line can be paid, and is less than one unit or coin from its exact amount, so a whole one doesn't move.
-- With no balancing line, no other such choice of lines has a smaller sum of remainders, ignoring signs. If one has the same sum, it's nearer to zero at the first line where they differ.
-- Naming a balancing line never changes the total of a statement, or of an amount's split.
-- If the difference is less than one unit or coin from the balancing line's exact amount, that line takes it, and every other line is rounded by itself in the way that you named. In any case, no other such choice of lines takes fewer of the others from their own rounding.
+
+Statements and splits:
+- A statement has a line for each result, in order, with that result's exact amount and exchanges. Its total is their exact sum, rounded in the way that you named, and shows all of their exchanges in order.
+- A split's exact lines are the amount times each weight, divided by the weights' sum, and its exact total is the amount. A total's split does that for each part in order.
+- The lines' payable figures add up to the payable total, and their remainders to its remainder. Every line can be paid, and is less than one unit or coin from its exact amount. So a whole one doesn't move, even if it's the balancing line.
+- With no balancing line, the lines have the least sum of remainders that the rule above allows, ignoring signs. A tie goes away from zero at the first line where the choices differ.
 - A full refund undoes each line: negating a statement's amounts, or an amount that's split, negates every figure, with `:floor` and `:ceiling` swapped. That holds with a balancing line too, if both name the same one.
-- A split's exact lines are the amount times each weight, divided by the weights' sum, and its exact total is the amount. A total's split does that for each part in order. With no balancing line, a split is refused exactly when its weights are bad, with the right reason.
-- A call that names a balancing line is refused for those same reasons first, and otherwise exactly when its index names no line. That refusal holds the index and the number of lines.
+- With no balancing line, a statement is refused exactly when a result is in another currency, and a split exactly when its weights are bad. The refusal holds the first such result's index and both currencies, or what's wrong with the weights.
+
+Balancing lines:
+- Naming one never changes the total of a statement, or of an amount's split.
+- Each other line is rounded by itself in the way that you named, and the balancing line pays the rest of the total, provided that this leaves it less than one unit or coin from its exact amount.
+- Otherwise, as few of the other lines as possible are rounded the other way.
+- A call that names one is refused for a wrong currency or bad weights first, and otherwise exactly when its index names no line. That refusal holds the index and the number of lines.
 
 Where the proofs stop:
 - They're about calls that return, and they rely on the claims of Stet's `big` package. They say nothing about time or memory.
