@@ -17,3 +17,23 @@ README.md or NOTES.md names each of these gaps. I saw each one, and each could h
 3. **A debt that's held as a negative amount is converted as a refund.** At EUR/USD 1.08 and 1.10, -100 EUR is -108.00 USD, though buying those euros costs 110.00. Changed back, it's -98.18 EUR.
 4. **Forgetting the coin declares another currency.** If a total holds 10 CHF, declared with a coin of 0.05, `get` of a CHF declared without one answers 0.00 CHF, with no refusal.
 5. **Adding up long shares in a `Total` is slow.** I converted 100,000 receipts from EUR to USD, at 1,825 selling rates of six digits for USD/EUR, and split 1,234,567.89 USD by their exact values, which took 8 s. `Total.of` the lines' remainders then took 103 s, where `Statement.of` found the same sum in 6 s. The exact shares took as long to add, and the remainders as long to print. README warns that such shares cost time, but only under splits.
+
+## 2027-01-06, at 186d276: no bug found in a second look
+
+Tried what the review above didn't, through callers that aren't committed:
+- Long and awkward numbers, on three targets. 3,000 random cases of arithmetic, printing, conversion, and statements with and without a balancing line matched a model in Python's fractions, as text, in native, JavaScript and WebAssembly builds. They had up to tens of thousands of digits, and included sizes at the edge of a machine word, Fibonacci pairs, huge quotients and long common factors.
+- Use from another project: ratios in JSON and CSV, amounts as a Map's keys (five ways to reach zero are one key), 200 tasks that share a board, copies of a total or a board that's then changed, units from 10^-18 to 100, and Int's limits as a balancing position. All were right.
+- Results fed back in: compound interest, a remainder carried through 3,650 payments, and running statements. Also a board of 16,110 pairs replaced 19 times, and a total of 150 currencies split 5,000 ways. Only items 8 and 9 below were slow.
+
+### For the owner to decide
+These are further to the five above, which still stand. Each follows from what README.md or NOTES.md says, so I count none as a bug. I saw each one, and the worst is first.
+
+6. **A refund cancels its charge's exact amount, but not always what was paid.** README's "Refunds" and NOTES.md say "exactly", and only the rule on full refunds gives the conditions. At EUR/USD 1.08 and 1.10:
+   - With floor both times, 10.05 EUR is charged as 10.85 USD, and -10.05 EUR is refunded as -10.86.
+   - With half-even, a statement of two such items charges 10.86 and 10.85. Each one refunded alone is -10.85, so the customer stays a cent short.
+7. **A statement of payments that were already made doesn't show what was paid,** since only exact amounts count. Three bills of 10.02 CHF, half-even and in cash, are each paid as 10.00. Their statement in cash lists 10.05, 10.00 and 10.00, for 30.05, though the till holds 30.00.
+8. **Interest over many years can take minutes.** README warns that long numbers cost time, but only under text and splits.
+   - On 1000 USD at 0.000137 a day, with no rounding, `balance = balance.add(balance.scale(rate))` took 6 s for 3,650 days and 201 s for 10,950. Scaling by 1.000137 gives the same 4481.90 USD in 0.35 s. Python's fractions took 316 s on the slow form.
+   - One split of 1000 USD by those 10,950 days' discount factors took 254 s.
+9. **A running statement slows down,** since each total holds every earlier exchange. `Statement.of([previous.total, receipt], …)` took 0.9 s over 1,000 converted receipts, and 27 s over 5,000.
+10. **A converted amount loses its quotes when it's split,** since only an amount or a total can be split. 19.99 EUR brought to USD shows its quote, but a split of its `exact` shows none, on its lines or its total.
