@@ -37,3 +37,19 @@ These are further to the five above, which still stand. Each follows from what R
    - One split of 1000 USD by those 10,950 days' discount factors took 254 s.
 9. **A running statement slows down,** since each total holds every earlier exchange. `Statement.of([previous.total, receipt], …)` took 0.9 s over 1,000 converted receipts, and 27 s over 5,000.
 10. **A converted amount loses its quotes when it's split,** since only an amount or a total can be split. 19.99 EUR brought to USD shows its quote, but a split of its `exact` shows none, on its lines or its total.
+
+## 2027-01-06, at 4fb8f81: no bug found in the rest of the second look
+
+The second look was cut off. I ran its items 6 to 10 again, and got the same figures and similar times. Then I tried, through callers that aren't committed:
+- A currency, a board of 200 quotes and a total as build-time constants, mixed with ones made at run time. Every answer agreed.
+- 23 texts that resemble amounts, such as "(5.00)", "1 1/2", "1/2/2027" and other scripts' digits, and 8 odd currency codes. Each was read or refused as README.md and NOTES.md say.
+- A balancing share of weight zero, a voided item, and statements of subtotals and of another statement's lines. All added up.
+- Speed. Listing 100,000 quotes whose rates are 2^32, 2^64 or 2^-128 apart took under 2 s. Reading and rounding a number of a million digits took 11 s, as README warns.
+
+### For the owner to decide
+These too follow from README.md or NOTES.md, so I count none as a bug. I saw each one, and the worst is first. Rounding is half-even unless another way is named.
+
+11. **A total's middle currency applies to every part, even one with a direct quote.** Take 100 GBP + 96 CHF, with GBP/USD at 1.27 and 1.29, EUR/USD at 1.08 and 1.10, and EUR/CHF at 0.93 and 0.96. A statement of the pounds converted directly and the francs through euros comes to 235.00 USD. But `convert_total` refuses that total both directly and through euros. With EUR/GBP added at 0.84 and 0.87, it gives 232.14 USD through euros, since the pounds are changed twice.
+12. **If a feed quotes a pair both ways, only the later quote counts.** After EUR/USD at 1.08 and 1.10, putting USD/EUR at 0.90 and 0.94 takes 100 EUR from 108.00 to 106.38 USD. `put` doesn't say that it replaced a quote.
+13. **A statement's line can go up under `:floor`.** Two lines of exactly 10.856 USD give 10.86 and 10.85, so a caller who chose floor so as never to overcharge does so on a line.
+14. **Splitting more can give someone less.** 10.04 USD split 3:3:1 gives 4.30, 4.30 and 1.44, and 10.05 USD gives 4.31, 4.31 and 1.43. A caller who splits a running sum and pays out the differences has to take a cent back.
