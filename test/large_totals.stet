@@ -1,0 +1,48 @@
+// Makes totals of long lists through the built package, and checks the answers and the times.
+import money { Amount, Currency, Quote, Rates, Ratio, Statement, Total }
+
+// A total should be no slower than a statement. The rest is room for a busy machine.
+const allowance = 3
+
+fn main() {
+  usd = Currency("USD", "0.01")
+  totals_of_a_split(usd)
+}
+
+fn totals_of_a_split(usd: Currency) {
+  eur = Currency("EUR", "0.01")
+  var receipts = List<Amount>(), rates = Rates()
+  for k in 0..20_000 {
+    rates.put(Quote(usd, eur, Ratio(9, 10), Ratio(900_001 + 37 * (k % 1825), 1_000_000)))
+    receipts.push(rates.convert(Amount.from_units(1 + 7919 * k % 50_000, eur), usd, :up).exact)
+  }
+
+  spent = Total.of(receipts).get(usd).round(:half_even).payable
+  if "{spent}" != "5357050.22 USD" { panic("the receipts' total is wrong") }
+
+  bill = Amount.parse("1234567.89", usd)
+  lines = bill.split(receipts.map(receipt => receipt.value), :half_even).lines
+  start = Clock.monotonic()
+  if Statement.of(lines, usd, :half_even).total.exact != bill { panic("the statement is wrong") }
+  limit = (Clock.monotonic() - start) * allowance
+
+  var shares = lines.map(line => line.exact)
+  if timed("exact shares", shares, limit).parts() != [bill] { panic("the shares are wrong") }
+  remainders = lines.map(line => line.remainder)
+  if not timed("remainders", remainders, limit).is_zero() { panic("something remains") }
+
+  shares.insert(shares.size / 2, Amount.parse("1000", Currency("JPY", "1")))
+  shares.insert(0, Amount.parse("5", eur))
+  shares.push(Amount.parse("-5", eur))
+  mixed = timed("shares among other currencies", shares, limit)
+  if "{mixed}" != "1000 JPY + 1234567.89 USD" { panic("the mixed total is wrong") }
+}
+
+fn timed(title: Str, amounts: [Amount], limit: Duration) -> Total {
+  start = Clock.monotonic()
+  total = Total.of(amounts)
+  took = Clock.monotonic() - start
+  Console.print("{title}: {took}, with a limit of {limit}")
+  if took > limit { panic("that took too long") }
+  total
+}
