@@ -1,0 +1,90 @@
+// Whatever a list holds, its total is the same as by adding one at a time, and takes about as long
+// as the quicker of that and a statement for each currency.
+import big { Nat }
+import money { Amount, Currency, Ratio, Statement, Total }
+import random { Rng }
+
+// This is room for a busy machine.
+const allowance = 4
+
+type Kind = cents | many_rates | one_long_denominator | a_few_long_denominators | one_very_long
+
+fn main() {
+  var rng = random.new(1)
+  for kind in Kind.all {
+    for currency_count in [1, 3] {
+      currencies = List.filled_by(currency_count, n => Currency("C{n}", "0.01"))
+      var amounts = List<Amount>()
+      for currency in currencies {
+        amounts.append(draw(kind, edit rng).map(value => Amount { value, currency }))
+      }
+
+      rng.shuffle(edit amounts)
+      check(
+        "{kind.name} in {currency_count.with_noun("currency", "currencies")}",
+        amounts,
+        currencies,
+      )
+    }
+  }
+}
+
+fn draw(kind: Kind, edit rng: Rng) -> List<Ratio> {
+  match kind {
+    :cents => multiples([Ratio(1, 100)], 10_000, edit rng)
+    :many_rates => multiples(fractions(2000, 3, edit rng), 10_000, edit rng)
+    :one_long_denominator => multiples(fractions(1, 1000, edit rng), 500, edit rng)
+    :a_few_long_denominators => multiples(fractions(3, 1000, edit rng), 300, edit rng)
+    :one_very_long =>
+      fractions(1, 40_000, edit rng) + multiples(fractions(20, 3, edit rng), 30, edit rng)
+  }
+}
+
+// Each is a short multiple, of either sign, of one of the bases.
+fn multiples(bases: [Ratio], count: Int, edit rng: Rng) -> List<Ratio> {
+  List.filled_by(count, n => bases[n % bases.size].mul(Ratio.from_int(rng.below(50_000) - 5000)))
+}
+
+fn fractions(count: Int, bytes: Int, edit rng: Rng) -> List<Ratio> {
+  List.filled_by(count, _ => whole(bytes, edit rng).div(whole(bytes, edit rng)))
+}
+
+fn whole(bytes: Int, edit rng: Rng) -> Ratio {
+  digits = List.filled_by(bytes, _ => u8(1 + rng.below(255)))
+  Ratio.from_integer(Nat.from_bytes(digits).to_integer())
+}
+
+fn check(title: Str, amounts: [Amount], currencies: [Currency]) {
+  var expected = Total()
+  by_adding = time_of(() => {
+    for amount in amounts { expected.add(amount) }
+  })
+
+  var by_statements = 0s
+  for currency in currencies {
+    lines = amounts.filter(one => one.currency == currency).map(one => one.round(:half_even))
+    by_statements += time_of(() => {
+      exact = Statement.of(lines, currency, :half_even).total.exact
+      if exact != expected.get(currency) { panic("the statement is wrong") }
+    })
+  }
+
+  // The best of several runs counts, since a pause could spoil any one of them.
+  limit = min(by_adding, by_statements) * allowance
+  for _ in 0..5 {
+    took = time_of(() => {
+      if Total.of(amounts) != expected { panic("the total is wrong") }
+    })
+
+    Console.print("{title}: {took}, by adding {by_adding}, by statements {by_statements}")
+    if took <= limit { return }
+  }
+
+  panic("that took too long")
+}
+
+fn time_of<E>(work: fn() fails E) -> Duration {
+  start = Clock.monotonic()
+  work()
+  Clock.monotonic() - start
+}
