@@ -117,6 +117,28 @@ pub fn Ratio.add(self, other: Ratio) -> Ratio {
   Ratio { numerator: sum.numerator, denominator: sum.denominator.mul(own_rest).mul(other_rest) }
 }
 
+// Whether `add` is about as quick for these two as `add_all` is for each of many. Its time grows
+// with the product of their lengths, and the limit was found by measuring.
+internal fn Ratio.is_quick_to_add(self, other: Ratio) -> Bool {
+  @length() * other.length() < 50_000
+}
+
+// How many bits the denominator has.
+fn Ratio.length(self) -> i128 { @denominator.magnitude.bit_length() }
+
+// Adds many numbers to this one. `Ratio.sum` ends with a gcd as long as all of its terms, which
+// `add` can often avoid, so a term that makes up much of that length is added by itself.
+// allow(deep-input): each level leaves out an eighth of the terms' length.
+internal fn Ratio.add_all(self, terms: [Ratio]) -> Ratio {
+  claim result.fraction().is_worth(@fraction().plus(sum_of(fractions(terms))))
+  claim terminates
+
+  if terms.is_empty() { return copy self }
+  long = terms.sum(term => term.length()) / 8
+  at = terms.find_where(term => term.length() >= long) else return @add(Ratio.sum(terms))
+  @add_all(terms[..at]).add(terms[at]).add_all(terms[at + 1..])
+}
+
 // Adds up many numbers, far faster than by `add` if their sum's denominator is long.
 internal fn Ratio.sum(terms: [Ratio]) -> Ratio {
   claim result.fraction().is_worth(sum_of(fractions(terms)))

@@ -129,3 +129,21 @@ test "a total of long amounts converts exactly at long rates" (
     and rates.get(far, middle) == first
     and rates.get(middle, home) == second
 }
+
+// Long amounts wait to be added together, and short ones don't, so the list has some of each.
+test "a total made from a list is right, and drops a part that cancels" (seed: u64) {
+  var source = Source(seed), amounts = List<Amount>()
+  (kept, canceled) = (Currency("A", "1"), Currency("B", "1"))
+  var sum = whole(Integer.from_int(0))
+  for _ in 0..source.rng.below(24) {
+    number = if source.rng.below(4) == 0 { whole(source.factor()) } else { source.signed() }
+    sum = sum.plus(number)
+    other = Amount.parse(number.written(), canceled)
+    amounts.extend([Amount.parse(number.written(), kept), other, other.neg()])
+  }
+
+  source.rng.shuffle(edit amounts)
+  total = Total.of(amounts)
+  expect terms(total.get(kept).value) == sum.lowest_terms()
+  expect total == Total.of([total.get(kept)])
+}
