@@ -97,7 +97,7 @@ pub fn Amount.add(self, other: Amount) -> Amount fails CurrencyMismatch {
   }
 
   @check_same_currency(other)
-  Amount { value: @value.add(other.value), currency: @currency }
+  Amount { value: @value.add(other.value), currency: copy @currency }
 }
 
 pub fn Amount.sub(self, other: Amount) -> Amount fails CurrencyMismatch {
@@ -181,6 +181,6 @@ pub fn Amount.compare(self, other: Amount) -> Int fails CurrencyMismatch {
 
 fn Amount.check_same_currency(self, other: Amount) {
   if @currency != other.currency {
-    fail CurrencyMismatch { left: @currency, right: other.currency }
+    fail CurrencyMismatch { left: copy @currency, right: other.currency }
   }
 }

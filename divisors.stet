@@ -25,6 +25,14 @@ pub fn gcd(x: Integer, y: Integer) -> Integer {
 
   // Nearly every call ends here, before anything is copied.
   if small_gcd(x, y) is some(found) { return Integer.from_int(found) }
+  gcd_or_one(x, y, min_bits: 0)
+}
+
+// Returns the gcd, but gives up and returns 1 once it's clear that the gcd is shorter than
+// `min_bits`. The nearer that is to the numbers' own length, the sooner it ends.
+pub fn gcd_or_one(x: Integer, y: Integer, min_bits: Int) -> Integer {
+  claim result.value() == gcd_of(x.value(), y.value()) or (min_bits > 0 and result.value() == 1)
+  claim terminates
 
   proof ignores_signs(x.value(), y.value())
   var a = x.abs(), b = y.abs()
@@ -32,6 +40,7 @@ pub fn gcd(x: Integer, y: Integer) -> Integer {
     invariant gcd_of(a.value(), b.value()) == gcd_of(x.value(), y.value())
     decreases b.magnitude.value()
 
+    if b.magnitude.bit_length() < min_bits { return Integer.from_int(1) }
     if small_gcd(a, b) is some(found) { return Integer.from_int(found) }
     if leap(a, b) is some((next_a, next_b)) and next_b.magnitude.compare(b.magnitude) < 0 {
       (a, b) = (next_a, next_b)

@@ -3,7 +3,7 @@ part proofs/ratio
 
 import big { Integer, Nat }
 import system
-import ./divisors { are_coprime, gcd, gcd_of }
+import ./divisors { are_coprime, gcd, gcd_of, gcd_or_one }
 import ./fraction {
   Fraction, are_digits, decimal_value, sum_of, unsigned_value, whole, written_value,
 }
@@ -98,7 +98,16 @@ pub fn Ratio.add(self, other: Ratio) -> Ratio {
   proof divisors.gcd_divides(@denominator.value(), other.denominator.value())
   own_rest = divide_out(@denominator, shared)
   other_rest = divide_out(other.denominator, shared)
-  sum = reduce(@numerator.mul(other_rest).add(other.numerator.mul(own_rest)), shared)
+  top = @numerator.mul(other_rest).add(other.numerator.mul(own_rest))
+
+  // A factor of both numerators can't cancel either. If one number is a short ratio of the other,
+  // as interest is of a balance, `top` is short without that factor, and so its gcd is quick.
+  sum = if numerators_factor(self, other, shared) is some(factor) {
+    reduce_by(top, shared, gcd(divide_out(top, factor), shared))
+  } else {
+    reduce(top, shared)
+  }
+
   proof fraction.shared_bottom(
     @fraction(),
     other.fraction(),
@@ -115,6 +124,15 @@ pub fn Ratio.add(self, other: Ratio) -> Ratio {
     sum.fraction(),
   )
   Ratio { numerator: sum.numerator, denominator: sum.denominator.mul(own_rest).mul(other_rest) }
+}
+
+// Returns a factor of both numerators, if one is worth looking for. The search may take off only
+// a 64th as many bits as `shared` has, so it costs little beside the gcd that it might save.
+fn numerators_factor(a: Ratio, b: Ratio, shared: Integer) -> Integer? {
+  budget = shared.magnitude.bit_length() / 64
+  if budget < 64 { return none }
+  longer = max(a.numerator.magnitude.bit_length(), b.numerator.magnitude.bit_length())
+  gcd_or_one(a.numerator, b.numerator, min_bits: longer - budget)
 }
 
 // Whether `add` is about as quick for these two as `add_all` is for each of many. Its time grows
@@ -268,7 +286,16 @@ fn reduce(numerator: Integer, denominator: Integer) -> Ratio {
   claim result.fraction().is_worth(Fraction { top: numerator.value(), bottom: denominator.value() })
   claim is_reduction(result.fraction(), numerator.value(), denominator.value())
 
-  common = gcd(numerator, denominator)
+  reduce_by(numerator, denominator, gcd(numerator, denominator))
+}
+
+fn reduce_by(numerator: Integer, denominator: Integer, common: Integer) -> Ratio {
+  proved require denominator.value() > 0
+  proved require common.value() == gcd_of(numerator.value(), denominator.value())
+
+  claim result.fraction().is_worth(Fraction { top: numerator.value(), bottom: denominator.value() })
+  claim is_reduction(result.fraction(), numerator.value(), denominator.value())
+
   proof divisors.gcd_divides(numerator.value(), denominator.value())
   top = divide_out(numerator, common)
   bottom = divide_out(denominator, common)

@@ -153,3 +153,21 @@ test "a sum of many long numbers is what adding them one by one gives" (seed: u6
 
   expect Ratio.sum(terms) == expected
 }
+
+// `add` only looks for a factor of both numerators if the denominators share thousands of bits.
+test "a very long number plus a ratio of it is right, whatever cancels" (
+  top: Top,
+  bottom: Bottom,
+  power: u8,
+) {
+  number = Ratio.from_integer(Integer.from_int(each(77, -77, 1)).pow(701 + power))
+    .div(Ratio.from_integer(Integer.from_int(30).pow(1000)))
+  part = number.mul(Ratio(top, bottom))
+  expect number.add(part) == number.mul(Ratio(bottom + top, bottom))
+  expect part.sub(number) == number.mul(Ratio(top - bottom, bottom))
+  expect number.sub(number) == Ratio(0, 1)
+
+  // Here the numerators have little in common, so the search gives up.
+  unrelated = part.add(Ratio(1, 3))
+  expect number.add(unrelated) == number.mul(Ratio(bottom + top, bottom)).add(Ratio(1, 3))
+}
