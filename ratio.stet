@@ -103,6 +103,13 @@ pub fn Ratio.add(self, other: Ratio) -> Ratio {
   // A factor of both numerators can't cancel either. If one number is a short ratio of the other,
   // as interest is of a balance, `top` is short without that factor, and so its gcd is quick.
   sum = if numerators_factor(self, other, shared) is some(factor) {
+    proof factor_cannot_cancel(
+      @fraction(),
+      other.fraction(),
+      own_rest.value(),
+      other_rest.value(),
+      factor.value(),
+    )
     reduce_by(top, shared, gcd(divide_out(top, factor), shared))
   } else {
     reduce(top, shared)
@@ -129,8 +136,15 @@ pub fn Ratio.add(self, other: Ratio) -> Ratio {
 // Returns a factor of both numerators, if one is worth looking for. The search may take off only
 // a 64th as many bits as `shared` has, so it costs little beside the gcd that it might save.
 fn numerators_factor(a: Ratio, b: Ratio, shared: Integer) -> Integer? {
+  claim if result is some(factor) {
+    factor.value() > 0
+      and a.numerator.value() % factor.value() == 0
+      and b.numerator.value() % factor.value() == 0
+  }
+
   budget = shared.magnitude.bit_length() / 64
-  if budget < 64 { return none }
+  if budget < 64 or a.sign() == 0 { return none }
+  proof divisors.gcd_divides(a.numerator.value(), b.numerator.value())
   longer = max(a.numerator.magnitude.bit_length(), b.numerator.magnitude.bit_length())
   gcd_or_one(a.numerator, b.numerator, min_bits: longer - budget)
 }
@@ -153,8 +167,33 @@ internal fn Ratio.add_all(self, terms: [Ratio]) -> Ratio {
 
   if terms.is_empty() { return copy self }
   long = terms.sum(term => term.length()) / 8
-  at = terms.find_where(term => term.length() >= long) else return @add(Ratio.sum(terms))
-  @add_all(terms[..at]).add(terms[at]).add_all(terms[at + 1..])
+  at = terms.find_where(term => term.length() >= long) else {
+    together = Ratio.sum(terms)
+    all = @add(together)
+    proof fraction.sum_step(
+      all.fraction(),
+      @fraction(),
+      together.fraction(),
+      @fraction(),
+      sum_of(fractions(terms)),
+    )
+    return all
+  }
+
+  before = @add_all(terms[..at])
+  through = before.add(terms[at])
+  sum = through.add_all(terms[at + 1..])
+  prove fractions(terms)[..at] == fractions(terms[..at])
+  prove fractions(terms)[at + 1..] == fractions(terms[at + 1..])
+  proof fraction.sum_around(
+    fractions(terms),
+    at,
+    @fraction(),
+    before.fraction(),
+    through.fraction(),
+    sum.fraction(),
+  )
+  sum
 }
 
 // Adds up many numbers, far faster than by `add` if their sum's denominator is long.

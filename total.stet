@@ -3,8 +3,8 @@ part proofs/total
 
 import ./amount { Amount }
 import ./currency { Currency, Tender }
-import ./fraction { Fraction, whole }
-import ./ratio { Ratio }
+import ./fraction { Fraction, sum_of, whole }
+import ./ratio { Ratio, fractions }
 import ./rounded { Rounded }
 import ./statement { NoSuchLine, Statement, check_position }
 import ./weights { InvalidWeights, checked_sum, fault_of }
@@ -54,20 +54,57 @@ pub fn Total.of(amounts: [Amount]) -> Total {
 
   // The additions that would be slow one at a time wait, and are then made together.
   var total = Total(), waiting = Map<Currency, List<Ratio>>()
-  for amount in amounts {
+  for at, amount in amounts {
+    invariant every currency: Currency {
+      total.held(currency)
+        .plus(waiting_in(currency, waiting))
+        .is_worth(sum_in(currency, amounts[..at]))
+    }
+
+    spec before = total.held(amount.currency)
+    spec waited = waiting_in(amount.currency, waiting)
     match total.figures.get(amount.currency) {
       none => total.put(amount.currency, amount.value)
       some(figure) if figure.is_quick_to_add(amount.value) =>
         total.put(amount.currency, figure.add(amount.value))
       else => waiting.get_or_insert(amount.currency, []).push(amount.value)
     }
+
+    proof fraction.either_part(
+      before,
+      waited,
+      sum_in(amount.currency, amounts[..at]),
+      amount.fraction(),
+      total.held(amount.currency),
+    )
   }
 
+  spec partial = total
   for currency, values in waiting {
-    total.put(currency, total.get(currency).value.add_all(values))
+    invariant every other: Currency {
+      if _rest.has(other) {
+        total.held(other) == partial.held(other)
+      } else {
+        total.held(other).is_worth(sum_in(other, amounts))
+      }
+    }
+
+    figure = total.get(currency).value.add_all(values)
+    proof fraction.worth_chain(
+      figure.fraction(),
+      partial.held(currency).plus(waiting_in(currency, waiting)),
+      sum_in(currency, amounts),
+    )
+    total.put(currency, figure)
   }
 
   total
+}
+
+spec fn waiting_in(currency: Currency, waiting: Map<Currency, List<Ratio>>) -> Fraction {
+  claim result.bottom > 0
+
+  if waiting.get(currency) is some(values) { sum_of(fractions(values)) } else { whole(0) }
 }
 
 // The sum of those amounts that are in one currency.
@@ -156,6 +193,9 @@ pub fn Total.add(edit self, amount: Amount) {
 }
 
 fn Total.put(edit self, currency: Currency, take figure: Ratio) {
+  claim @held(currency) == (old figure).fraction()
+  claim every other: Currency { other == currency or @held(other) == (old self).held(other) }
+
   if figure.sign() == 0 { _ = @figures.swap_remove(currency) } else { @figures[currency] = figure }
 }
 

@@ -144,6 +144,27 @@ internal proof fn coprime_product(a: Int, b: Int, c: Int) {
   )
 }
 
+// A factor that shares nothing with `b` doesn't change a gcd with `b`.
+internal proof fn ignores_coprime(a: Int, factor: Int, b: Int) {
+  require are_coprime(factor, b)
+
+  claim gcd_of(a * factor, b) == gcd_of(a, b)
+
+  rest = cofactors(a, b)
+  weights = bezout(a, b)
+  one = bezout(factor, b)
+  certify(
+    gcd_of(a, b),
+    a * factor,
+    b,
+    Pair { first: rest.first * factor, second: rest.second },
+    Pair {
+      first: weights.first * one.first,
+      second: weights.first * a * one.second + weights.second,
+    },
+  )
+}
+
 // The top of a/b + c/d shares no factor with b, if neither a nor d does.
 internal proof fn coprime_sum(a: Int, b: Int, c: Int, d: Int) {
   require are_coprime(b, a), are_coprime(b, d)

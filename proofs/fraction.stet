@@ -179,6 +179,52 @@ internal proof fn sum_of_parts(terms: [Fraction], cut: Int) {
   }
 }
 
+// Adding the terms before one, then that one, and then those after it, adds them all.
+internal proof fn sum_around(
+  terms: [Fraction],
+  at: Int,
+  start: Fraction,
+  before: Fraction,
+  through: Fraction,
+  sum: Fraction,
+) {
+  require 0 <= at < terms.size, start.bottom > 0, every term in terms { term.bottom > 0 }
+  require before.is_worth(start.plus(sum_of(terms[..at]))), through.is_worth(before.plus(terms[at]))
+  require sum.is_worth(through.plus(sum_of(terms[at + 1..])))
+
+  claim sum.is_worth(start.plus(sum_of(terms)))
+
+  (earlier, later) = (sum_of(terms[..at]), sum_of(terms[at + 1..]))
+  sum_of_parts(terms, at + 1)
+  prove sum_of(terms[..at + 1]) == earlier.plus(terms[at])
+  sum_step(through, before, terms[at], start.plus(earlier), terms[at])
+  sum_step(sum, through, later, start.plus(earlier).plus(terms[at]), later)
+  prove start.plus(earlier).plus(terms[at]).plus(later)
+    == start.plus(earlier.plus(terms[at]).plus(later))
+}
+
+// One more term of a sum can go to either of its two parts.
+internal proof fn either_part(
+  first: Fraction,
+  second: Fraction,
+  sum: Fraction,
+  term: Fraction,
+  grown: Fraction,
+) {
+  require first.bottom > 0, second.bottom > 0, term.bottom > 0, first.plus(second).is_worth(sum)
+
+  claim first.plus(second.plus(term)).is_worth(sum.plus(term))
+  claim if grown.is_worth(first.plus(term)) { grown.plus(second).is_worth(sum.plus(term)) }
+
+  equal_sums(first.plus(second), term, sum, term)
+  prove first.plus(second.plus(term)) == first.plus(second).plus(term)
+  prove first.plus(term).plus(second) == first.plus(second).plus(term)
+  if grown.is_worth(first.plus(term)) {
+    equal_sums(grown, second, first.plus(term), second)
+    worth_chain(grown.plus(second), first.plus(second).plus(term), sum.plus(term))
+  }
+}
+
 // Numbers that aren't negative can't cancel out.
 internal proof fn sign_of_sum(terms: [Fraction]) {
   require every term in terms { term.top >= 0 and term.bottom > 0 }

@@ -24,7 +24,25 @@ proof fn sum_is_lowest(a: Fraction, b: Fraction, a_rest: Int, b_rest: Int, sum: 
   divisors.coprime_product(sum.top, sum.bottom, a_rest)
 }
 
-// So does the one in `mul`.
+// Leaving out a factor of both numerators doesn't change what cancels in `add`.
+proof fn factor_cannot_cancel(a: Fraction, b: Fraction, a_rest: Int, b_rest: Int, factor: Int) {
+  spec shared = gcd_of(a.bottom, b.bottom)
+  spec top = a.top * b_rest + b.top * a_rest
+
+  require are_coprime(a.top, a.bottom), a.bottom == a_rest * shared
+  require factor > 0, a.top % factor == 0, b.top % factor == 0
+
+  claim top % factor == 0
+  claim gcd_of(top / factor, shared) == gcd_of(top, shared)
+
+  rest = (a.top / factor) * b_rest + (b.top / factor) * a_rest
+  prove top == rest * factor
+  prove top / factor == rest
+  divisors.coprime_factors(factor, a.top / factor, shared, a_rest)
+  divisors.ignores_coprime(rest, factor, shared)
+}
+
+// The shortcut in `mul` leaves lowest terms.
 proof fn product_is_lowest(a: Fraction, b: Fraction, left: Fraction, right: Fraction) {
   require are_coprime(a.top, a.bottom), are_coprime(b.top, b.bottom)
   require are_coprime(left.top, left.bottom), is_reduction(left, a.top, b.bottom)
