@@ -14,13 +14,13 @@
 8. Equal totals list the same parts in the same order, however they were added up.
 9. `==` goes by value, however a number was written or worked out.
 10. The lines of a statement or a split add up: their payable figures to exactly the payable total, and their remainders to its remainder. Rules 2 and 3 hold for each line.
-11. A full refund undoes each line: negating every amount negates every figure, with floor and ceiling swapped.
+11. A full refund at the same quotes undoes each line: negating every amount negates every figure, with floor and ceiling swapped.
 12. Naming a balancing line never changes a statement's total.
 
 ## Other rules
 - A quote's sides are the dealer's: it buys the base currency at the lower rate, and sells it at the higher one.
 - A middle currency isn't rounded. A caller whose bank really pays it out converts twice.
-- A negative amount is a refund. It uses the same side of a quote as a positive one, so it cancels its charge exactly.
+- A negative amount is a refund. It uses the same side of a quote as a positive one, so at the same quotes the exact amounts cancel. The payable ones are sure to cancel only in a full refund at the same quotes, with floor and ceiling swapped. To pay back what was paid, negate that payable figure.
 - A number has no limit on its digits, even as a `Ratio` field in JSON.
 - A currency is its whole declaration. Two that share a code but differ in a unit or a coin are different currencies. They print alike, and neither can use the other's quotes.
 - A code is any text that isn't blank, and is compared exactly. A unit is any positive number, and a cash unit has to be a whole number of smallest units.

@@ -69,7 +69,7 @@ demo/main.stet is an expense report to start from. Build it with `stet build dem
 - **Splits.** Weights are ratios, and needn't sum to one. `Total.split` gives one statement for each part, with no quote. A split fails with `InvalidWeights`: `:empty`, `:negative(index)` or `:all_zero`. The index in a refusal counts from 0, and its message counts from 1. Shares are exact, so each is about as long as the sum of the weights, and thousands of different denominators among those cost time and memory.
 - **Balancing lines.** `Statement.balanced` and `split_balanced` take the index of one line, from 0. The total is the same as without it. Each other line is rounded by itself in the way named, and that line takes the difference, in every currency of a total. An index that names no line fails with `NoSuchLine`, unless a currency or the weights are wrong too.
 - **A balancing line can't always take it all.** Like any line, it stays less than one unit or coin from its exact amount. So one that's already whole, such as shipping of exactly 5.00 USD, doesn't move. What it can't take goes to as few other lines as possible, so an item's figure can still change. To find such an item, compare its line's `payable` with that of `line.exact.round(...)`.
-- **Refunds.** A negative amount is a refund. It uses the same side of a quote as its charge, and so cancels it exactly.
+- **Refunds.** A negative amount is a refund. It uses the same side of a quote as its charge, so at the same quotes their exact amounts cancel. The payable ones are sure to cancel only in a full refund at the same quotes, with `:floor` and `:ceiling` swapped. Otherwise the customer can end up or down: with `:floor` both times, 10.05 EUR is charged as 10.85 USD and refunded as 10.86, and an item that's 10.86 on a statement can be 10.85 when it's refunded alone. **To pay back what was paid, negate that payable figure,** as in `line.payable.neg()`.
 - **Declare each currency once.** Two declarations of one code that differ in a unit or a coin are two currencies. They print alike and can't share quotes, so a refusal can read "there's no quote between EUR and USD" while the board has a EUR/USD quote.
 - **Text.** Numbers are read and printed as `-12.50` or `1/3`, with no separators or exponents. To save a remainder, save the text of its `value`. There's no limit on digits, and the time grows with their square, so limit the length of text from strangers.
 
@@ -93,6 +93,7 @@ Rounding and conversion:
 - The exchanges shown for one amount use the board's quotes, and lead from that amount to the exact result, through the middle currency that you named and no other. An amount that's already in the target currency has none. Those shown for a total do that for each part in turn, with none left over, and what they bring in adds up to the exact result.
 - `quotes()` lists the quotes of those exchanges and no others, once each, in the order of first use.
 - Changing a positive amount there and back at the same quotes never gains anything, whether by one quote or by `convert`, directly or through the same middle currency both ways. That holds of the exact amounts, and of the payable ones if `convert` rounds both with `:floor`.
+- Converting the negative of an amount, by the same way and quotes, negates the exact result. If it's rounded alike, with `:floor` and `:ceiling` swapped, it negates the payable amount and the remainder too.
 - Putting or removing a quote changes that pair alone.
 
 Statements and splits:

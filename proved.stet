@@ -7,7 +7,7 @@ import ./quote { Quote }
 import ./rates { NoQuote, Rates, round_trip_rates }
 import ./ratio { Ratio }
 import ./rounded { Rounded }
-import ./statement { Statement, giving_way, is_opposite, mirrored, undoes }
+import ./statement { Statement, giving_way, is_opposite, mirrored, undoes, undoes_line }
 import ./total { Total }
 import ./weights { fault_of }
 
@@ -160,6 +160,37 @@ pub proof fn lines_move_least(made: Statement, rounding: Round, tender: Tender, 
   claim is_as_good(made.paid_steps(tender), other, made.exact_steps(tender))
 
   apportion.is_the_best(made.paid_steps(tender), other, made.exact_steps(tender))
+}
+
+// A refund at the same quotes cancels its charge's exact amount, however either is rounded. With
+// floor and ceiling swapped, it cancels the payable amount too.
+pub fn refund_and_charge(
+  rates: Rates,
+  amount: Amount,
+  to: Currency,
+  rounding: Round,
+  refund_rounding: Round,
+  tender: Tender,
+  via: Currency?,
+) -> (Rounded, Rounded) fails NoQuote {
+  claim succeeds == rates.can_convert(amount.currency, to, via)
+  claim if succeeds { is_opposite(result.0.exact, result.1.exact) }
+  claim if succeeds and refund_rounding == mirrored(rounding) { undoes_line(result.0, result.1) }
+
+  charged = rates.convert(amount, to, rounding, tender, via)
+  returned = amount.neg()
+  refunded = rates.convert(returned, to, refund_rounding, tender, via)
+
+  spec worth = rates.worth(amount, to, via)
+  prove rates.worth(returned, to, via) == worth.negated()
+  proof fraction.worth_chain(
+    refunded.exact.fraction(),
+    worth.negated(),
+    charged.exact.fraction().negated(),
+  )
+  proof statement.opposite_roundings(refunded, charged, rounding, tender)
+
+  (refunded, charged)
 }
 
 // A full refund undoes each line of a statement, and its total.

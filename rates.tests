@@ -108,6 +108,18 @@ test "rounding up each payment can gain on a trip there and back, and the remain
   expect there.remainder == amount("-4/1025 EUR") and back.remainder == amount("-0.4 JPY")
 }
 
+test "a refund cancels its charge's exact amount, but what's paid depends on the rounding" {
+  charge = board().convert(amount("10.05 EUR"), usd, :floor)
+  (rounding, paid) = each(
+    (Round.floor, "-10.86 USD"),
+    (Round.ceiling, "-10.85 USD"),
+    (Round.half_even, "-10.85 USD"),
+  )
+  refund = board().convert(amount("-10.05 EUR"), usd, rounding)
+  expect refund.exact == charge.exact.neg()
+  expect charge.payable == amount("10.85 USD") and refund.payable == amount(paid)
+}
+
 test "a mixed total becomes one figure, with the quotes of all its parts" {
   total = Total.of([amount("5 USD"), amount("10 EUR"), amount("1640 JPY"), amount("-10 CHF")])
   dollars = board().convert_total(total, usd, :half_even, via: eur)
@@ -123,7 +135,7 @@ test "a mixed total becomes one figure, with the quotes of all its parts" {
     == ["CHF/EUR", "EUR/USD", "EUR/JPY"]
 }
 
-// NOTES.md asks the owner whether a negative part should use the other side, which would give zero.
+// A negative part uses the same side of a quote as a positive one. The other side would give zero.
 test "euros that just cover a negative part in dollars are still worth something in euros" {
   total = Total.of([amount("100 EUR"), amount("-108 USD")])
   expect board().convert_total(total, usd, :half_even).exact == amount("0 USD")

@@ -83,6 +83,16 @@ test "totals and lines can go into another statement" {
   expect Statement.of(days[0].lines + days[1].lines, usd, :half_even) == whole_trip
 }
 
+test "a line is paid back by negating its payable figure, and not by refunding its item alone" {
+  var rates = Rates()
+  rates.put(Quote.parse(eur, usd, buy: "1.08", sell: "1.10"))
+  item = rates.convert(amount("10.05 EUR"), usd, :half_even)
+  order = Statement.of([item, item], usd, :half_even)
+  expect payables(order) == "10.86 USD + 10.85 USD = 21.71 USD"
+  expect order.lines[0].payable.neg() == amount("-10.86 USD")
+  expect rates.convert(amount("-10.05 EUR"), usd, :half_even).payable == amount("-10.85 USD")
+}
+
 test "a statement of nothing has a zero total" {
   empty = Statement.of([], usd, each(Round.all))
   expect empty.total == amount("0 USD").round(:half_even)

@@ -154,6 +154,29 @@ internal proof fn opposite_lines_undo(
   }
 }
 
+internal proof fn opposite_roundings(
+  refund: Rounded,
+  charge: Rounded,
+  rounding: Round,
+  tender: Tender,
+) {
+  require is_opposite(refund.exact, charge.exact)
+  require charge.is_rounded(rounding, tender)
+
+  claim if refund.is_rounded(mirrored(rounding), tender) { undoes_line(refund, charge) }
+
+  if refund.is_rounded(mirrored(rounding), tender) {
+    opposite_steps(refund.exact, charge.exact, tender)
+    rounds_to_opposite(
+      refund.paid_steps(tender),
+      charge.paid_steps(tender),
+      charge.exact.in_steps(tender),
+      rounding,
+    )
+    opposite_figures(refund, charge, tender)
+  }
+}
+
 proof fn opposite_steps(a: Amount, b: Amount, tender: Tender) {
   require is_opposite(a, b)
 
