@@ -34,6 +34,14 @@ fn main() {
   Console.print("{report.lines.map(line => line.payable)}")  // [10.86 USD, 10.85 USD]
   Console.print("{report.total.payable}")  // 21.71 USD
 
+  // A statement rounds afresh, so for these bills it would say 30.05. To list what was really paid,
+  // give it their payable figures.
+  bills = List.filled(3, Amount.parse("10.02", chf).round(:half_even, :cash))
+  paid = bills.map(bill => bill.payable.round(:half_even, :cash))
+  till = Statement.of(paid, chf, :half_even, :cash)
+  Console.print("{till.lines.map(line => line.payable)}")  // [10.00 CHF, 10.00 CHF, 10.00 CHF]
+  Console.print("{till.total.payable}")  // 30.00 CHF
+
   // A split is the statement of an amount's shares.
   discount = Amount.parse("10", usd).split([Ratio(1, 1), Ratio(2, 1)], :half_even)
   Console.print("{discount.lines.map(line => line.payable)}")  // [3.33 USD, 6.67 USD]
@@ -66,6 +74,7 @@ demo/main.stet is an expense report to start from. Build it with `stet build dem
 - **Sides.** In a quote for EUR/USD, `buy` is the dollars that the dealer pays for a euro, and `sell` is the dollars that it charges for one. So euros become dollars by multiplying by `buy`, and dollars become euros by dividing by `sell`. If you have one rate, give it twice.
 - **Routes.** A conversion is direct, or goes through the currency that you name with `via`. It never looks for another way, and fails with `NoQuote`. Neither a middle currency nor the parts of a converted total are rounded.
 - **Statements.** The results may come from any boards, or from other statements, and only their exact amounts and exchanges count. With no balancing line, the way of rounding applies to the total alone, so even with `:floor` a line can go up. Each line goes to the unit or coin just below or just above its exact amount, so that the lines add up and move least in all. In a tie, the earlier line goes away from zero. A result in another currency fails with `WrongCurrency`.
+- **A statement rounds afresh,** and ignores what its results said to pay. Three bills of 10.02 CHF are each paid in cash as 10.00, but their statement in cash lists 10.05, 10.00 and 10.00. To list what was really paid, make the statement from each `payable`, as above. Those are already whole units or coins, so with the tender that they were paid in, none moves. Such a statement shows no quotes.
 - **Splits.** Weights are ratios, and needn't sum to one. `Total.split` gives one statement for each part, with no quote. A split fails with `InvalidWeights`: `:empty`, `:negative(index)` or `:all_zero`. The index in a refusal counts from 0, and its message counts from 1. Shares are exact, so each is about as long as the sum of the weights, and thousands of different denominators among those cost time and memory.
 - **Balancing lines.** `Statement.balanced` and `split_balanced` take the index of one line, from 0. The total is the same as without it. Each other line is rounded by itself in the way named, and that line takes the difference, in every currency of a total. An index that names no line fails with `NoSuchLine`, unless a currency or the weights are wrong too.
 - **A balancing line can't always take it all.** Like any line, it stays less than one unit or coin from its exact amount. So one that's already whole, such as shipping of exactly 5.00 USD, doesn't move. What it can't take goes to as few other lines as possible, so an item's figure can still change. To find such an item, compare its line's `payable` with that of `line.exact.round(...)`.

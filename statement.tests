@@ -75,6 +75,18 @@ test "for cash, a line that's a whole number of units still goes to a coin" {
   expect payables(bill) == "1.05 CHF + 1.00 CHF + 1.05 CHF = 3.10 CHF"
 }
 
+test "a statement rounds afresh, so what was paid is listed from the payable figures" {
+  bills = List.filled(3, amount("10.02 CHF").round(:half_even, :cash))
+  expect bills.all(bill => bill.payable == amount("10.00 CHF"))
+  expect payables(Statement.of(bills, chf, :half_even, :cash))
+    == "10.05 CHF + 10.00 CHF + 10.00 CHF = 30.05 CHF"
+
+  paid = bills.map(bill => bill.payable.round(:half_even, :cash))
+  till = Statement.of(paid, chf, :half_even, :cash)
+  expect payables(till) == "10.00 CHF + 10.00 CHF + 10.00 CHF = 30.00 CHF"
+  expect remainders(till) == "0 + 0 + 0 = 0"
+}
+
 test "totals and lines can go into another statement" {
   receipts = trip_receipts(:half_even)
   whole_trip = Statement.of(receipts, usd, :half_even)
