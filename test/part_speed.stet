@@ -1,13 +1,15 @@
 // Adding any short ratio of a long balance to it, by any call, gives what scaling does, and takes
 // only a few times as long.
 import big { Nat }
-import money { Amount, Currency, Ratio, Total }
+import money { Amount, Currency, Ratio, Statement, Total }
 import random { Rng }
 
-// This leaves room for a busy machine.
-const allowance = 25
+type Call = add | add_to_the_part | sub | total_add | total_sub | add_total | total_of | statement
 
-type Call = add | add_to_the_part | sub | total_add | total_sub | add_total | total_of
+// This leaves room for a busy machine. A statement also has to round its lines and its total.
+fn allowance(call: Call) -> Int {
+  if call is :statement { 150 } else { 25 }
+}
 
 fn main() {
   usd = Currency("USD", "0.01")
@@ -44,7 +46,7 @@ fn check(balance: Amount, rate: Ratio, call: Call) {
     expected = balance.scale(rate.add(Ratio.from_int(1)))
     scaled = Clock.monotonic()
     if sum(balance, balance.scale(rate), call) != expected { panic("the sum is wrong") }
-    if Clock.monotonic() - scaled <= (scaled - start) * allowance { return }
+    if Clock.monotonic() - scaled <= (scaled - start) * allowance(call) { return }
   }
 
   panic("that took too long")
@@ -60,6 +62,10 @@ fn sum(balance: Amount, part: Amount, call: Call) -> Amount {
     :total_sub => total.sub(part.neg())
     :add_total => total.add_total(Total.of([part]))
     :total_of => total = Total.of([balance, part])
+    :statement => {
+      lines = [balance, part].map(line => line.round(:half_even))
+      return Statement.of(lines, balance.currency, :half_even).total.exact
+    }
   }
 
   total.get(balance.currency)
