@@ -200,6 +200,9 @@ internal fn Ratio.add_all(self, terms: [Ratio]) -> Ratio {
 internal fn Ratio.sum(terms: [Ratio]) -> Ratio {
   claim result.fraction().is_worth(sum_of(fractions(terms)))
 
+  // Two may be a balance and its interest, which only `add` is quick at.
+  if terms is [first, second] { return first.add(second) }
+
   (numerator, denominator) = unreduced_sum(terms)
   reduce(numerator, denominator)
 }
