@@ -331,7 +331,7 @@ fn reduce(numerator: Integer, denominator: Integer) -> Ratio {
   reduce_by(numerator, denominator, gcd(numerator, denominator))
 }
 
-fn reduce_by(numerator: Integer, denominator: Integer, common: Integer) -> Ratio {
+inline fn reduce_by(numerator: Integer, denominator: Integer, common: Integer) -> Ratio {
   proved require denominator.value() > 0
   proved require common.value() == gcd_of(numerator.value(), denominator.value())
 

@@ -192,7 +192,7 @@ pub fn Total.add(edit self, amount: Amount) {
   @put(amount.currency, sum)
 }
 
-fn Total.put(edit self, currency: Currency, take figure: Ratio) {
+inline fn Total.put(edit self, currency: Currency, take figure: Ratio) {
   claim @held(currency) == (old figure).fraction()
   claim every other: Currency { other == currency or @held(other) == (old self).held(other) }
 
