@@ -82,6 +82,14 @@ demo/main.stet is an expense report to start from. Build it with `stet build dem
 - **Declare each currency once.** Two declarations of one code that differ in a unit or a coin are two currencies. They print alike and can't share quotes, so a refusal can read "there's no quote between EUR and USD" while the board has a EUR/USD quote.
 - **Text.** Numbers are read and printed as `-12.50` or `1/3`, with no separators or exponents. To save a remainder, save the text of its `value`. There's no limit on digits, and the time grows with their square, so limit the length of text from strangers.
 
+## Speed
+
+Everyday sums are quick. But an exact number grows long after years of unrounded interest, or in a split by thousands of converted receipts, and then it matters how you add. These times are from one machine.
+
+- **Total a list with `Total.of`,** which takes about as long as a statement, or less. Adding long amounts one at a time, by `add` or `sub`, is slow. The exact shares of a split by 100,000 converted receipts take 1 s with `Total.of`, and about 90 s one at a time.
+- **Add interest by itself.** `balance.add(balance.scale(rate))` takes 2 s for thirty years of days, and so does `sub`, if the rate is a short decimal or fraction. Add a fee or a payment afterward. If you first combine it with the interest, or put all three in a statement, thirty years take minutes.
+- **Don't make each statement from the last one's total.** A total carries every earlier exchange, so the time grows with the square of the receipts: about 25 s for 5,000 converted ones. Keep the results in a list and make one statement of them all, which takes 0.04 s. To show a running figure meanwhile, add each result's `exact` to an amount and round that, which takes 0.1 s in all.
+
 ## What's proved
 
 These hold for amounts of any size.
@@ -123,6 +131,6 @@ Where the proofs stop:
 - They're about calls that return, and they rely on the claims of Stet's `big` package. They say nothing about time or memory.
 - A trip there and back can gain if a payment is rounded up, or if it comes back another way, since quotes aren't checked against each other. The rule is about amounts that aren't negative: a refund shrinks toward zero just as its charge does.
 
-Whether a number prints as a decimal or a fraction, and with how many places, is only tested. So is the text of a total, a quote, an exchange or a refusal. When a balancing line can't take it all, it's only tested that the lines which take the rest leave the least sum of remainders. The tests also compare arithmetic and conversions with separate models, on small numbers and on those of hundreds of digits, and run 200,000 lines in 200 currencies. They compare statements and splits with a model that tries every choice, and time them on 100,000 lines.
+Whether a number prints as a decimal or a fraction, and with how many places, is only tested. So is the text of a total, a quote, an exchange or a refusal. When a balancing line can't take it all, it's only tested that the lines which take the rest leave the least sum of remainders. The tests also compare arithmetic and conversions with separate models, on small numbers and on those of hundreds of digits, and run 200,000 lines in 200 currencies. They compare statements and splits with a model that tries every choice, and time them on 100,000 lines. They time totals of long lists against statements, and adding interest against scaling.
 
 Checked at run time: `Ratio.inverse` panics on zero, and `exact_steps` and `rounded_steps` on a step that isn't positive. The package's own calls are proved never to do that. It also has six `panic` calls that only a bug in it could reach: five for a division by zero, and one for a quote that's stored under the wrong pair.
