@@ -5,20 +5,21 @@ import money { Amount, Currency, Quote, Rates, Ratio, Statement, Total }
 const allowance = 3
 
 fn main() {
-  usd = Currency("USD", "0.01")
-  totals_of_a_split(usd)
+  // slow/largest_totals.sh asks for the larger case.
+  is_largest = Env.args() is [size] and size == "largest"
+  if is_largest { check(100_000, "26788929.91 USD") } else { check(20_000, "5357050.22 USD") }
 }
 
-fn totals_of_a_split(usd: Currency) {
-  eur = Currency("EUR", "0.01")
+fn check(receipt_count: Int, expected_sum: Str) {
+  (usd, eur) = (Currency("USD", "0.01"), Currency("EUR", "0.01"))
   var receipts = List<Amount>(), rates = Rates()
-  for k in 0..20_000 {
+  for k in 0..receipt_count {
     rates.put(Quote(usd, eur, Ratio(9, 10), Ratio(900_001 + 37 * (k % 1825), 1_000_000)))
     receipts.push(rates.convert(Amount.from_units(1 + 7919 * k % 50_000, eur), usd, :up).exact)
   }
 
   spent = Total.of(receipts).get(usd).round(:half_even).payable
-  if "{spent}" != "5357050.22 USD" { panic("the receipts' total is wrong") }
+  if "{spent}" != expected_sum { panic("the receipts' total is wrong") }
 
   bill = Amount.parse("1234567.89", usd)
   lines = bill.split(receipts.map(receipt => receipt.value), :half_even).lines
