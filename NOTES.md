@@ -1,8 +1,5 @@
 # Notes
 
-## Open questions
-- **May a balancing line be a whole unit or more from its exact amount?** The ticket that added it says that it "takes the difference", but doesn't lift rules 3 and 10, and none of its cases goes that far. So those rules win, and there an item's figure can still change. Three items of exactly 10.854 USD and shipping of exactly 5.00 come to 37.56. The ticket's words would give 10.85, 10.85, 10.85 and 5.01, and the package gives 10.86, 10.85, 10.85 and 5.00. This isn't rare. In 1,000 random orders of four items, balancing on shipping of 5.292 USD cut those with a changed item from 432 to 124. On shipping in whole cents, which can't move, it cut none. If items must never change, rules 3 and 10 need an exception for the balancing line, which could then be many units off, or change its sign.
-
 ## Rules that must always hold
 1. Different currencies are never added into one figure without a quote.
 2. What I'm told to pay, plus the remainder I'm shown, is exactly the amount.
@@ -34,7 +31,7 @@
 - A statement has one line for each result, in the order given, and uses only their exact amounts and exchanges. Its total is the exact sum, rounded once in the way named, and shows every line's exchanges in order.
 - With no balancing line, a line is paid at the whole unit or coin just below or just above its exact amount, whichever way the total is rounded. Of the choices that add up, the one with the least sum of remainders, ignoring signs, is taken. A tie goes away from zero at the first line where the choices differ.
 - A statement or a split may name any one line as its balancing line. Each other line is rounded by itself in the way named, and the balancing line takes the difference. In a total's split, the same position balances in every currency.
-- If that would put the balancing line a whole unit or coin or more from its exact amount, it takes only what rule 3 allows. As few other lines as possible then go to the unit or coin on their other side. Of those choices, the least sum of remainders is taken, with ties as above.
+- If that would put the balancing line a whole unit or coin or more from its exact amount, it takes only what rule 3 allows, so free shipping never becomes -0.01. As few other lines as possible then go to the unit or coin on their other side. Of those choices, the least sum of remainders is taken, with ties as above.
 - A balancing position that names no line, such as a negative one, is refused with that position and the number of lines. For a split that's the number of weights, even if the total is empty. A result in another currency, or bad weights, is reported first.
 - A result in another currency refuses the whole statement, even if it's zero. The refusal names the first such line, and both currencies.
 - A split is the statement of the exact shares. It's refused if there are no weights, if one is negative (the first is named), or else if all are zero. A total is split part by part, with no quote, and bad weights are refused even if it's empty.

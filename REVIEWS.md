@@ -1,5 +1,7 @@
 # Reviews
 
+Each review describes the package at its own commit. The owner has since dealt with items 1, 5, 6, 7 and 9, and the first half of 8.
+
 ## 2027-01-06, at 82c4512: no bug found
 
 Tried, through callers that aren't committed:

@@ -176,6 +176,9 @@ test "a whole balancing line doesn't move, so free shipping stays free" {
   flat = rounded_amounts("10.854 USD, 10.854 USD, 10.854 USD, 5 USD")
   expect payables(Statement.balanced(flat, usd, :half_even, balancing: 3))
     == "10.86 USD + 10.85 USD + 10.85 USD + 5.00 USD = 37.56 USD"
+  two_items = rounded_amounts("10.854 USD, 10.854 USD, 5 USD")
+  expect payables(Statement.balanced(two_items, usd, :half_even, balancing: 2))
+    == "10.86 USD + 10.85 USD + 5.00 USD = 26.71 USD"
   free = rounded_amounts("10.856 USD, 10.856 USD, 0 USD")
   expect payables(Statement.balanced(free, usd, :half_even, balancing: 2))
     == "10.86 USD + 10.85 USD + 0.00 USD = 21.71 USD"
