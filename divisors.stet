@@ -37,6 +37,7 @@ pub fn gcd_or_one(x: Integer, y: Integer, min_bits: Int) -> Integer {
   proof ignores_signs(x.value(), y.value())
   var a = x.abs(), b = y.abs()
   while not b.is_zero() {
+    // Every step keeps the gcd, so it's never longer than `b`.
     invariant gcd_of(a.value(), b.value()) == gcd_of(x.value(), y.value())
     decreases b.magnitude.value()
 

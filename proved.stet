@@ -182,7 +182,6 @@ pub fn refund_and_charge(
   refunded = rates.convert(returned, to, refund_rounding, tender, via)
 
   spec worth = rates.worth(amount, to, via)
-  prove rates.worth(returned, to, via) == worth.negated()
   proof fraction.worth_chain(
     refunded.exact.fraction(),
     worth.negated(),

@@ -101,6 +101,7 @@ pub fn Total.of(amounts: [Amount]) -> Total {
   total
 }
 
+// The sum of what has yet to be added in one currency.
 spec fn waiting_in(currency: Currency, waiting: Map<Currency, List<Ratio>>) -> Fraction {
   claim result.bottom > 0
 
@@ -192,6 +193,7 @@ pub fn Total.add(edit self, amount: Amount) {
   @put(amount.currency, sum)
 }
 
+// Sets one currency's figure, or drops it if it's zero.
 inline fn Total.put(edit self, currency: Currency, take figure: Ratio) {
   claim @held(currency) == (old figure).fraction()
   claim every other: Currency { other == currency or @held(other) == (old self).held(other) }

@@ -197,10 +197,7 @@ internal proof fn sum_around(
   (earlier, later) = (sum_of(terms[..at]), sum_of(terms[at + 1..]))
   sum_of_parts(terms, at + 1)
   prove sum_of(terms[..at + 1]) == earlier.plus(terms[at])
-  sum_step(through, before, terms[at], start.plus(earlier), terms[at])
   sum_step(sum, through, later, start.plus(earlier).plus(terms[at]), later)
-  prove start.plus(earlier).plus(terms[at]).plus(later)
-    == start.plus(earlier.plus(terms[at]).plus(later))
 }
 
 // One more term of a sum can go to either of its two parts.
@@ -215,14 +212,6 @@ internal proof fn either_part(
 
   claim first.plus(second.plus(term)).is_worth(sum.plus(term))
   claim if grown.is_worth(first.plus(term)) { grown.plus(second).is_worth(sum.plus(term)) }
-
-  equal_sums(first.plus(second), term, sum, term)
-  prove first.plus(second.plus(term)) == first.plus(second).plus(term)
-  prove first.plus(term).plus(second) == first.plus(second).plus(term)
-  if grown.is_worth(first.plus(term)) {
-    equal_sums(grown, second, first.plus(term), second)
-    worth_chain(grown.plus(second), first.plus(second).plus(term), sum.plus(term))
-  }
 }
 
 // Numbers that aren't negative can't cancel out.

@@ -36,8 +36,6 @@ proof fn factor_cannot_cancel(a: Fraction, b: Fraction, a_rest: Int, b_rest: Int
   claim gcd_of(top / factor, shared) == gcd_of(top, shared)
 
   rest = (a.top / factor) * b_rest + (b.top / factor) * a_rest
-  prove top == rest * factor
-  prove top / factor == rest
   divisors.coprime_factors(factor, a.top / factor, shared, a_rest)
   divisors.ignores_coprime(rest, factor, shared)
 }
