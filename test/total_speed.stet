@@ -7,7 +7,13 @@ import random { Rng }
 // This is room for a busy machine.
 const allowance = 4
 
-type Kind = cents | many_rates | one_long_denominator | a_few_long_denominators | one_very_long
+type Kind =
+  | cents
+  | many_rates
+  | one_long_base
+  | one_long_denominator
+  | a_few_long_denominators
+  | one_very_long
 
 fn main() {
   var rng = random.new(1)
@@ -33,7 +39,11 @@ fn draw(kind: Kind, edit rng: Rng) -> List<Ratio> {
   match kind {
     :cents => multiples([Ratio(1, 100)], 10_000, edit rng)
     :many_rates => multiples(fractions(2000, 3, edit rng), 10_000, edit rng)
-    :one_long_denominator => multiples(fractions(1, 1000, edit rng), 500, edit rng)
+    :one_long_base => multiples(fractions(1, 1000, edit rng), 500, edit rng)
+    :one_long_denominator => {
+      bottom = whole(1000, edit rng)
+      List.filled_by(500, _ => whole(1000, edit rng).div(bottom))
+    }
     :a_few_long_denominators => multiples(fractions(3, 1000, edit rng), 300, edit rng)
     :one_very_long =>
       fractions(1, 40_000, edit rng) + multiples(fractions(20, 3, edit rng), 30, edit rng)
