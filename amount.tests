@@ -1,4 +1,4 @@
-import ./helpers { amount, eur, jpy, usd }
+import ./helpers { amount, eur, jpy, refusal_of, usd }
 
 test "amounts of one currency add, subtract and compare" {
   expect amount("0.10 USD").add(amount("0.20 USD")) == amount("0.30 USD")
@@ -44,4 +44,11 @@ test "units are counted only if that loses nothing" {
   expect amount("19.995 USD").to_units() fails UnitsError.not_whole
   expect amount("92233720368547758.07 USD").to_units() == Int.max_value()
   expect amount("92233720368547758.08 USD").to_units() fails UnitsError.too_large
+}
+
+test "a refusal to count units says why" {
+  expect refusal_of(() => amount("19.995 USD").to_units())
+    == "the amount isn't a whole number of smallest units, so round it first"
+  expect refusal_of(() => amount("-92233720368547758.09 USD").to_units())
+    == "the amount has more smallest units than an Int can hold"
 }

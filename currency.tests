@@ -1,3 +1,4 @@
+import ./helpers { refusal_of }
 import ./ratio { NotANumber, Ratio }
 
 test "the smallest coin is the smallest unit, unless it's declared" {
@@ -28,4 +29,13 @@ test "declarations are one currency only if they agree" {
   expect Currency("USD", "0.01") != Currency("CAD", "0.01")
   expect Currency("USD", "0.01") != Currency("USD", "0.001")
   expect Currency("USD", "0.01") != Currency("USD", "0.01", cash_unit: "0.05")
+}
+
+test "a refusal's message gives the first fault, and text that isn't a number comes before any" {
+  expect refusal_of(() => Currency("", "0")) == "a currency needs a code"
+  expect refusal_of(() => Currency("", "cent")) == "\"cent\" isn't a number such as 12.50 or 1/3"
+  expect refusal_of(() => Currency("USD", "0.01", "-0.025"))
+    == "a currency's units have to be more than zero"
+  expect refusal_of(() => Currency("USD", "0.01", "0.025"))
+    == "a cash unit has to be a whole number of smallest units"
 }

@@ -7,6 +7,7 @@ import ./statement { Statement }
 
 pub const usd: Currency = declare("USD", "0.01")
 pub const eur: Currency = declare("EUR", "0.01")
+pub const gbp: Currency = declare("GBP", "0.01")
 pub const thb: Currency = declare("THB", "0.01")
 pub const jpy: Currency = declare("JPY", "1")
 pub const chf: Currency = declare("CHF", "0.01", "0.05")
@@ -18,7 +19,7 @@ fn declare(code: Str, unit: Str, cash_unit: Str? = none) -> Currency {
 // Reads text such as "19.99 USD".
 pub fn amount(text: Str) -> Amount {
   (number, code) = text.cut(' ')
-  currency = [usd, eur, thb, jpy, chf].first_where(known => known.code == code)
+  currency = [usd, eur, gbp, thb, jpy, chf].first_where(known => known.code == code)
     else panic("no such currency")
   Amount.parse(number, currency)
 }
@@ -41,4 +42,10 @@ pub fn long_integer(edit rng: Rng) -> Integer {
   for _ in 0..50 { bytes.push(u8(rng.below(256))) }
   number = Nat.from_bytes(bytes).low_bits(rng.below(400)).to_integer().add_int(1)
   if rng.below(2) == 0 { number } else { number.neg() }
+}
+
+// Returns the message that a call is refused with, or none if it succeeds.
+pub fn refusal_of<T, E: Shown>(call: fn() -> T fails E) -> Text? {
+  _ = call() catch refusal { return "{refusal}" }
+  none
 }

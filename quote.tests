@@ -1,4 +1,4 @@
-import ./helpers { amount, eur, usd }
+import ./helpers { amount, eur, refusal_of, usd }
 
 fn euro_quote() -> Quote { Quote.parse(eur, usd, buy: "1.08", sell: "1.10") }
 
@@ -42,4 +42,13 @@ test "changing money there and back costs the spread" (cents: u32, low: u16, spr
   start = Amount.from_units(Int(cents) + 1, each(eur, usd))
   back = change(quote, change(quote, start).received).received
   expect back.compare(start) == if spread == 0 { 0 } else { -1 }
+}
+
+test "a refusal's message gives the first fault" {
+  expect refusal_of(() => Quote.parse(eur, eur, "0", "1"))
+    == "a quote needs two different currencies"
+  expect refusal_of(() => Quote.parse(eur, usd, "0", "1"))
+    == "a quote's rates have to be more than zero"
+  expect refusal_of(() => Quote.parse(eur, usd, "1.10", "1.08"))
+    == "the dealer's buying rate is above its selling rate, so they may be swapped"
 }

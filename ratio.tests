@@ -1,6 +1,6 @@
 import decimal
 import random
-import ./helpers { long_integer }
+import ./helpers { long_integer, refusal_of }
 
 test "a ratio is kept in lowest terms, with its sign on top" {
   expect Ratio(6, -4) == Ratio(-3, 2)
@@ -11,6 +11,7 @@ test "a ratio is kept in lowest terms, with its sign on top" {
 test "nothing is divided by zero" {
   expect Ratio(1, 0) fails DivisionByZero {}
   expect Ratio(1, 2).div(Ratio(0, 5)) fails DivisionByZero {}
+  expect refusal_of(() => Ratio(1, 0)) == "can't divide by zero"
 }
 
 test "arithmetic goes past the range of an Int" {

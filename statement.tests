@@ -1,6 +1,7 @@
-import ./helpers { amount, chf, eur, payables, remainders, thb, usd }
+import ./helpers { amount, chf, eur, gbp, payables, refusal_of, remainders, thb, usd }
 import ./quote { Quote }
 import ./rates { Rates }
+import ./total { Total }
 
 // Reads text such as "1.004 USD, 2 USD".
 fn rounded_amounts(text: Str) -> List<Rounded> {
@@ -204,4 +205,23 @@ test "a wrong currency is reported before a wrong position" {
     :half_even,
     balancing: 4,
   ) fails WrongCurrency { index: 1, found: eur, expected: usd }
+}
+
+test "each line can take its own way, where a total's parts all have to take the same one" {
+  var rates = Rates()
+  rates.put(Quote.parse(eur, usd, buy: "1.08", sell: "1.10"))
+  rates.put(Quote.parse(gbp, usd, buy: "1.27", sell: "1.29"))
+  rates.put(Quote.parse(eur, chf, buy: "0.93", sell: "0.96"))
+  (pounds, francs) = (amount("100 GBP"), amount("96 CHF"))
+  total = Total.of([pounds, francs])
+  expect refusal_of(() => rates.convert_total(total, usd, :half_even))
+    == "there's no quote between CHF and USD"
+  expect refusal_of(() => rates.convert_total(total, usd, :half_even, via: eur))
+    == "there's no quote between GBP and EUR"
+
+  results = [
+    rates.convert(pounds, usd, :half_even),
+    rates.convert(francs, usd, :half_even, via: eur),
+  ]
+  expect payables(Statement.of(results, usd, :half_even)) == "127.00 USD + 108.00 USD = 235.00 USD"
 }

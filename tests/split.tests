@@ -1,5 +1,5 @@
-import money { InvalidWeights, NoSuchLine, Ratio, Statement, Total }
-import ../helpers { amount, payables, remainders, usd }
+import money { Amount, Currency, InvalidWeights, NoSuchLine, Quote, Rates, Ratio, Statement, Total }
+import ../helpers { amount, eur, payables, remainders, usd }
 
 // Reads text such as "1:0.5:1/3".
 fn by(weights: Str) -> List<Ratio> { weights.split(':').map(weight => Ratio.parse(weight)) }
@@ -104,4 +104,35 @@ test "bad weights are reported before a wrong position" {
     .split_balanced(by("0:0"), :half_even, balancing: 4) fails InvalidWeights.all_zero
   expect Total().split_balanced(by("0:0"), :half_even, balancing: 4) fails InvalidWeights.all_zero
   expect Total().split_balanced([], :half_even, balancing: 0) fails InvalidWeights.empty
+}
+
+test "a split shows no quotes, but a statement of its converted shares does" {
+  quote = Quote.parse(eur, usd, buy: "1.08", sell: "1.10")
+  var rates = Rates()
+  rates.put(quote)
+  sevenths = by("1:1:1:1:1:1:1")
+  converted = rates.convert(amount("100 EUR"), usd, :half_even)
+  expect converted.exact.split(sevenths, :half_even).total.quotes().is_empty()
+
+  shares = amount("100 EUR").split(sevenths, :half_even).lines
+  results = shares.map(share => rates.convert(share.exact, usd, :half_even))
+  statement = Statement.of(results, usd, :half_even)
+  expect payables(statement) == "15.43 USD + ".repeat(6) + "15.42 USD = 108.00 USD"
+  expect statement.lines.all(line => line.quotes() == [quote])
+  expect statement.total.exchanges.size == 7 and statement.total.quotes() == [quote]
+}
+
+test "splitting a cent more can give one share a cent less" {
+  expect payables(amount("10.04 USD").split(by("3:3:1"), :half_even))
+    == "4.30 USD + 4.30 USD + 1.44 USD = 10.04 USD"
+  expect payables(amount("10.05 USD").split(by("3:3:1"), :half_even))
+    == "4.31 USD + 4.31 USD + 1.43 USD = 10.05 USD"
+}
+
+test "a split pays whole coins even if the unit isn't a decimal" {
+  pound = Amount.parse("1", Currency("LSD", "1/240", cash_unit: "1/20"))
+  shares = pound.split(by("1:1:1:1:1:1:1"), :half_even, :cash)
+  expect payables(shares) == "0.15 LSD + ".repeat(6) + "0.1 LSD = 1 LSD"
+  expect shares.lines.map(line => line.payable.to_units()) == [36, 36, 36, 36, 36, 36, 24]
+  expect "{shares.lines[6].remainder}" == "3/70 LSD"
 }
