@@ -52,8 +52,7 @@ pub fn Total.new() -> Total {
 pub fn Total.of(amounts: [Amount]) -> Total {
   claim every currency: Currency { result.held(currency).is_worth(sum_in(currency, amounts)) }
 
-  // The additions that would be slow one at a time wait, and are then made together.
-  var total = Total(), waiting = Map<Currency, List<Ratio>>()
+  var total = Total(), waiting: Waiting = Map()
   for at, amount in amounts {
     invariant every currency: Currency {
       total.held(currency)
@@ -63,11 +62,8 @@ pub fn Total.of(amounts: [Amount]) -> Total {
 
     spec before = total.held(amount.currency)
     spec waited = waiting_in(amount.currency, waiting)
-    match total.figures.get(amount.currency) {
-      none => total.put(amount.currency, amount.value)
-      some(figure) if figure.is_quick_to_add(amount.value) =>
-        total.put(amount.currency, figure.add(amount.value))
-      else => waiting.get_or_insert(amount.currency, []).push(amount.value)
+    if not total.add_if_quick(amount) {
+      waiting.get_or_insert(amount.currency, []).push(amount.value)
     }
 
     proof fraction.either_part(
@@ -79,30 +75,32 @@ pub fn Total.of(amounts: [Amount]) -> Total {
     )
   }
 
-  spec partial = total
-  for currency, values in waiting {
-    invariant every other: Currency {
-      if _rest.has(other) {
-        total.held(other) == partial.held(other)
-      } else {
-        total.held(other).is_worth(sum_in(other, amounts))
-      }
-    }
-
-    figure = total.get(currency).value.add_all(values)
-    proof fraction.worth_chain(
-      figure.fraction(),
-      partial.held(currency).plus(waiting_in(currency, waiting)),
-      sum_in(currency, amounts),
-    )
-    total.put(currency, figure)
-  }
-
+  total.add_all(waiting)
   total
 }
 
+// The values that would be slow to add one at a time. ratio_sums.stet says why.
+type Waiting = Map<Currency, List<Ratio>>
+
+// Does what `add` does, or returns false if that would be slow. It doesn't call `add`, since a
+// second lookup of the currency would slow a total of several currencies by a quarter or more.
+inline fn Total.add_if_quick(edit self, amount: Amount) -> Bool {
+  figure = @figures.get(amount.currency)
+  if figure is some(held) and not held.is_quick_to_add(amount.value) { return false }
+  @put(amount.currency, add_to(figure, amount.value))
+  true
+}
+
+fn Total.add_all(edit self, waiting: Waiting) {
+  claim every currency: Currency {
+    @held(currency).is_worth((old self).held(currency).plus(waiting_in(currency, waiting)))
+  }
+
+  for currency, values in waiting { @put(currency, @get(currency).value.add_all(values)) }
+}
+
 // The sum of what has yet to be added in one currency.
-spec fn waiting_in(currency: Currency, waiting: Map<Currency, List<Ratio>>) -> Fraction {
+spec fn waiting_in(currency: Currency, waiting: Waiting) -> Fraction {
   claim result.bottom > 0
 
   if waiting.get(currency) is some(values) { sum_of(fractions(values)) } else { whole(0) }
@@ -181,16 +179,16 @@ pub fn Total.add(edit self, amount: Amount) {
     other == amount.currency or @held(other) == (old self).held(other)
   }
 
-  sum = if @figures.get(amount.currency) is some(figure) {
-    figure.add(amount.value)
-  } else {
-    amount.value
-  }
+  @put(amount.currency, add_to(@figures.get(amount.currency), amount.value))
+}
 
-  // Without this step, the search is slow.
-  prove sum.fraction().is_worth(@held(amount.currency).plus(amount.fraction()))
+// Adds to a currency's figure, which is none if the total has no part in it.
+inline fn add_to(figure: read Ratio?, value: Ratio) -> Ratio {
+  spec before = if figure is some(held) { held.fraction() } else { whole(0) }
 
-  @put(amount.currency, sum)
+  claim result.fraction().is_worth(before.plus(value.fraction()))
+
+  if figure is some(held) { held.add(value) } else { value }
 }
 
 // Sets one currency's figure, or drops it if it's zero.
