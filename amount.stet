@@ -3,6 +3,7 @@ import ./currency { Currency, Tender }
 import ./fraction { Fraction, whole, written_value }
 import ./ratio { NotANumber, Ratio }
 import ./rounded { Rounded }
+import ./sorting { Ranked }
 import ./statement { NoSuchLine, Statement, check_position }
 import ./weights { InvalidWeights, checked_sum, fault_of }
 
@@ -27,6 +28,12 @@ pub Amount is Shown {
 
     "{@value.padded_text(@currency.unit.decimal_places() else 0)} {@currency}"
   }
+}
+
+// A total lists its parts in the order of their currencies. Users can't reach this trait.
+pub Amount is Ranked {
+  fn is_before(self, other: Amount) -> Bool { @currency.is_before(other.currency) }
+  spec fn precedes(self, other: Amount) -> Bool { @currency.precedes(other.currency) }
 }
 
 pub data CurrencyMismatch { left: Currency, right: Currency }

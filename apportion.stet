@@ -4,6 +4,7 @@ part proofs/apportion
 import big { Integer }
 import ./fraction { Fraction, sum_of, whole }
 import ./ratio { Ratio }
+import ./sorting { Ranked, sort_provably }
 
 // A number that isn't whole, and so may go either way.
 type Candidate {
@@ -80,7 +81,8 @@ internal fn apportion(
     target.value(),
   )
   spec raised = missing.value()
-  ranked = rank(candidates)
+  proof can_be_sorted(candidates)
+  ranked = sort_provably(candidates)
   for place, candidate in ranked {
     invariant counts.size == values.size and missing.value() == max(raised - place, 0)
     invariant missing.value() == target.value() - counts.sum(count => count.value())
@@ -99,36 +101,16 @@ internal fn apportion(
   counts
 }
 
-fn rank(take candidates: List<Candidate>) -> List<Candidate> {
-  proved require candidates.all_distinct(candidate => candidate.at)
-
-  claim is_permutation(result, old candidates)
-  claim result.sorted((a, b) => a.precedes(b))
-
-  candidates.sort_with((a, b) => a.goes_up_before(b))
-
-  // As with a total's parts, the proof of the order rests on an insertion sort, which finds each
-  // candidate already in its place.
-  spec proposed = candidates
-  var ranked = List<Candidate>()
-  for done, candidate in take candidates {
-    invariant ranked.sorted((a, b) => a.precedes(b)) and is_permutation(ranked, proposed[..done])
-
-    var at = ranked.size
-    while at > 0 and candidate.goes_up_before(ranked[at - 1]) { at -= 1 }
-
-    proof fits_at(ranked, at, candidate)
-    ranked.insert(at, candidate)
-  }
-
-  ranked
+Candidate is Ranked {
+  fn is_before(self, other: Candidate) -> Bool { @goes_up_before(other) }
+  spec fn precedes(self, other: Candidate) -> Bool { @outranks(other) }
 }
 
 // Within a priority, the number with the larger gap goes up first, since it's nearer to the whole
 // number above. In a tie the earlier one goes away from zero, which for a negative number means
 // staying down.
 fn Candidate.goes_up_before(self, other: Candidate) -> Bool {
-  claim result == @precedes(other)
+  claim result == @outranks(other)
 
   proof rough_order(
     @rough_gap.value(),

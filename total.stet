@@ -6,6 +6,7 @@ import ./currency { Currency, Tender }
 import ./fraction { Fraction, sum_of, whole }
 import ./ratio { Ratio, fractions }
 import ./rounded { Rounded }
+import ./sorting { sort_provably }
 import ./statement { NoSuchLine, Statement, check_position }
 import ./weights { InvalidWeights, checked_sum, fault_of }
 
@@ -139,31 +140,10 @@ pub fn Total.parts(self) -> List<Amount> {
 
   claim result.strictly_sorted((a, b) => a.currency.precedes(b.currency))
 
-  var amounts = @figures.map((currency, value) => Amount { value, currency })
-  amounts.sort_with((a, b) => a.currency.is_before(b.currency))
-  parts = insertion_sort(amounts)
+  amounts = @figures.map((currency, value) => Amount { value, currency })
+  proof can_be_sorted(amounts)
+  parts = sort_provably(amounts)
   proof no_ties(parts)
-  parts
-}
-
-// The prover can't show that `sort_with` sorts by a comparison of big numbers, so the proof of the
-// order rests on this. It takes just one comparison for each part that's already in its place.
-fn insertion_sort(take amounts: List<Amount>) -> List<Amount> {
-  claim is_permutation(result, old amounts)
-  claim result.sorted((a, b) => a.currency.precedes(b.currency))
-
-  var parts = List<Amount>()
-  for part in take amounts {
-    // This holds however `amounts` is ordered. Its order only saves time.
-    invariant parts.sorted((a, b) => a.currency.precedes(b.currency))
-
-    var at = parts.size
-    while at > 0 and part.currency.is_before(parts[at - 1].currency) { at -= 1 }
-
-    proof fits_at(parts, at, part.currency)
-    parts.insert(at, part)
-  }
-
   parts
 }
 

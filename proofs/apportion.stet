@@ -60,7 +60,7 @@ proof fn rough_order(rough_a: Int, a: Fraction, rough_b: Int, b: Fraction, bit: 
   }
 }
 
-spec fn Candidate.precedes(self, other: Candidate) -> Bool {
+spec fn Candidate.outranks(self, other: Candidate) -> Bool {
   opaque
 
   if @priority != other.priority { return @priority > other.priority }
@@ -71,25 +71,29 @@ spec fn Candidate.precedes(self, other: Candidate) -> Bool {
 
 // The order has no cycles, and only two candidates for the same position can tie.
 proof fn order_is_strict(a: Candidate, b: Candidate, c: Candidate) {
-  claim not (a.precedes(b) and b.precedes(a))
-  claim a.at == b.at or a.precedes(b) or b.precedes(a)
-  claim if a.precedes(b) and b.precedes(c) and a.at != c.at { a.precedes(c) }
+  claim not (a.outranks(b) and b.outranks(a))
+  claim a.at == b.at or a.outranks(b) or b.outranks(a)
+  claim if a.outranks(b) and b.outranks(c) and a.at != c.at { a.outranks(c) }
 
   a.gap.equals_by_value(b.gap)
 }
 
-proof fn fits_at(ranked: [Candidate], at: Int, new: Candidate) {
-  require 0 <= at <= ranked.size, ranked.sorted((a, b) => a.precedes(b))
-  require every other in ranked { other.at != new.at }
-  require ranked.all_distinct(candidate => candidate.at)
-  require at == 0 or not new.precedes(ranked[at - 1])
-  require every i in at..ranked.size { new.precedes(ranked[i]) }
+proof fn can_be_sorted(candidates: [Candidate]) {
+  require candidates.all_distinct(candidate => candidate.at)
 
-  claim every i in 0..at { not new.precedes(ranked[i]) } by {
-    order_is_strict(ranked[at - 1], new, ranked[i])
+  claim is_strict_weak_order(candidates, (a, b) => a.outranks(b))
+
+  prove every a in candidates {
+    every b in candidates {
+      every c in candidates {
+        not (a.outranks(b) and b.outranks(a))
+          and (not a.outranks(c) or a.outranks(b) or b.outranks(c))
+      }
+    }
+  } by {
+    order_is_strict(a, b, c)
+    order_is_strict(b, a, c)
   }
-
-  claim every i in at..ranked.size { not ranked[i].precedes(new) }
 }
 
 proof fn first_ones_are_raised(
@@ -103,7 +107,7 @@ proof fn first_ones_are_raised(
     priorities.size == exact.size,
     0 <= raised <= ranked.size,
     every value in exact { value.bottom > 0 }
-  require ranked.sorted((a, b) => a.precedes(b)),
+  require ranked.sorted((a, b) => a.outranks(b)),
     every candidate in ranked { candidate.stands_for(exact, priorities) }
   require every i in 0..exact.size {
     exact[i].gap().top == 0 or ranked.any(candidate => candidate.at == i)
@@ -134,7 +138,7 @@ proof fn first_ones_are_raised(
 }
 
 proof fn order_is_deserved(a: Candidate, b: Candidate, exact: [Fraction], priorities: [Int]) {
-  require a.stands_for(exact, priorities), b.stands_for(exact, priorities), a.precedes(b)
+  require a.stands_for(exact, priorities), b.stands_for(exact, priorities), a.outranks(b)
 
   claim a.priority >= b.priority
   claim if a.priority == b.priority { deserves_more(a.at, exact[a.at], b.at, exact[b.at]) }

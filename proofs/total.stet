@@ -1,16 +1,16 @@
 // Why a total's parts have just one order.
 part of total
 
-proof fn fits_at(parts: [Amount], at: Int, new: Currency) {
-  require 0 <= at <= parts.size, parts.sorted((a, b) => a.currency.precedes(b.currency))
-  require at == 0 or not new.precedes(parts[at - 1].currency)
-  require every i in at..parts.size { new.precedes(parts[i].currency) }
+proof fn can_be_sorted(parts: [Amount]) {
+  claim is_strict_weak_order(parts, (a, b) => a.currency.precedes(b.currency))
 
-  claim every i in 0..at { not new.precedes(parts[i].currency) } by {
-    order_is_strict(new, parts[at - 1].currency, parts[i].currency)
+  prove every a in parts {
+    every b in parts {
+      every c in parts { is_strict_order(a.currency, b.currency, c.currency) }
+    }
+  } by {
+    order_is_strict(a.currency, b.currency, c.currency)
   }
-
-  claim every i in at..parts.size { not parts[i].currency.precedes(new) }
 }
 
 proof fn no_ties(parts: [Amount]) {
