@@ -86,7 +86,7 @@ type Waiting = Map<Currency, List<Ratio>>
 // Does what `add` does, or returns false if that would be slow. It doesn't call `add`, since a
 // second lookup of the currency would slow a total of several currencies by a quarter or more.
 inline fn Total.add_if_quick(edit self, amount: Amount) -> Bool {
-  figure = @figures.get(amount.currency)
+  figure: read Ratio? = @figures.get(amount.currency)
   if figure is some(held) and not held.is_quick_to_add(amount.value) { return false }
   @put(amount.currency, add_to(figure, amount.value))
   true
