@@ -146,7 +146,7 @@ pub fn Amount.split(self, weights: [Ratio], rounding: Round, tender: Tender = :a
   claim succeeds == (fault_of(weights) is none)
   claim if fails InvalidWeights(reason) { fault_of(weights) == reason }
   claim if succeeds {
-    result.splits(self, weights) and result.is_rounded(rounding, tender)
+    result.splits(self, weights) and result.is_rounded(rounding, tender, balancing: none)
   }
 
   Statement.of_shares(self, weights, checked_sum(weights), rounding, tender, balancing: none)
@@ -168,7 +168,7 @@ pub fn Amount.split_balanced(
   }
 
   claim if succeeds {
-    result.splits(self, weights) and result.is_balanced(rounding, tender, balancing)
+    result.splits(self, weights) and result.is_rounded(rounding, tender, balancing)
   }
 
   sum = checked_sum(weights)

@@ -6,39 +6,47 @@ import ./fraction { Fraction, sum_of, whole }
 import ./ratio { Ratio }
 import ./sorting { Ranked, sort_provably }
 
+// The way that a number would rather go. Those that lean upward are the first to go up, and those
+// that lean downward are the last.
+pub table Leaning | priority: Int {
+  upward          | 1
+  neutral         | 0
+  downward        | -1
+}
+
 // A number that isn't whole, and so may go either way.
 type Candidate {
   at: Size,
-  priority: Int,
+  leaning: Leaning,
   gap: Ratio,          // how far it is above the whole number below it
   rough_gap: Integer,  // the first 64 bits of `gap`, which are far quicker to compare if it's long
   is_negative: Bool,
 }
   claim is_rough(@rough_gap.value(), @gap.fraction(), last_bit.fraction())
 
-fn Candidate.new(at: Size, priority: Int, gap: Ratio, is_negative: Bool) -> Candidate {
+fn Candidate.new(at: Size, leaning: Leaning, gap: Ratio, is_negative: Bool) -> Candidate {
   rough_gap = gap.rounded_steps(last_bit, :floor)
-  Candidate { at, priority, gap, rough_gap, is_negative }
+  Candidate { at, leaning, gap, rough_gap, is_negative }
 }
 
 const last_bit: Ratio = Ratio.from_integer(Integer.from_int(1).shl(64)).inverse()
 
 // Returns a whole number of `step` for each value, just below or just above it, so that they add up
-// to `target`. Values with a higher priority go up first. Among those with the same priority, the
-// counts are nearest to the values in all.
+// to `target`. Values go up in the order of their leanings. Among those that lean alike, the counts
+// are nearest to the values in all.
 internal fn apportion(
   values: [Ratio],
-  priorities: [Int],
+  leanings: [Leaning],
   step: Ratio,
   target: Integer,
 ) -> List<Integer> {
   spec exact = in_steps(values, step)
 
-  proved require priorities.size == values.size
+  proved require leanings.size == values.size
   proved require step.sign() > 0 and sum_of(exact).is_near(target.value())
 
   claim result.size == values.size and result.sum(count => count.value()) == target.value()
-  claim is_apportioned_by(priorities, result.map(count => count.value()), exact)
+  claim is_apportioned(leanings, result.map(count => count.value()), exact)
 
   var counts = List<Integer>(), candidates = List<Candidate>(), missing = copy target
   steps_in_one = step.inverse()
@@ -47,7 +55,7 @@ internal fn apportion(
     invariant missing.value() == target.value() - counts.sum(count => count.value())
     invariant is_in_reach(sum_of(exact[..at]), target.value() - missing.value(), candidates.size)
     invariant every candidate in candidates {
-      candidate.at < at and candidate.stands_for(exact, priorities)
+      candidate.at < at and candidate.stands_for(exact, leanings)
     }
 
     // Each number that isn't whole is a candidate once, so none can go up twice.
@@ -67,7 +75,7 @@ internal fn apportion(
       candidates.size,
     )
     if gap.sign() != 0 {
-      candidates.push(Candidate(at, priorities[at], gap, value.sign() < 0))
+      candidates.push(Candidate(at, leanings[at], gap, value.sign() < 0))
     }
 
     missing = missing.sub(below)
@@ -97,7 +105,7 @@ internal fn apportion(
     missing = missing.sub_int(1)
   }
 
-  proof first_ones_are_raised(counts.map(count => count.value()), exact, priorities, ranked, raised)
+  proof first_ones_are_raised(counts.map(count => count.value()), exact, leanings, ranked, raised)
   counts
 }
 
@@ -106,9 +114,9 @@ Candidate is Ranked {
   spec fn precedes(self, other: Candidate) -> Bool { @outranks(other) }
 }
 
-// Within a priority, the number with the larger gap goes up first, since it's nearer to the whole
-// number above. In a tie the earlier one goes away from zero, which for a negative number means
-// staying down.
+// Of two that lean alike, the number with the larger gap goes up first, since it's nearer to the
+// whole number above. In a tie the earlier one goes away from zero, which for a negative number
+// means staying down.
 fn Candidate.goes_up_before(self, other: Candidate) -> Bool {
   claim result == @outranks(other)
 
@@ -119,7 +127,7 @@ fn Candidate.goes_up_before(self, other: Candidate) -> Bool {
     other.gap.fraction(),
     last_bit.fraction(),
   )
-  if @priority != other.priority { return @priority > other.priority }
+  if @leaning != other.leaning { return @leaning.priority > other.leaning.priority }
   by_rough_gap = @rough_gap.compare(other.rough_gap)
   if by_rough_gap != 0 { return by_rough_gap > 0 }
   if @gap != other.gap { return @gap.compare(other.gap) > 0 }
@@ -132,24 +140,12 @@ internal spec fn in_steps(values: [Ratio], step: Ratio) -> [Fraction] {
 }
 
 // Whether each count is just below or just above its number, and no two should trade places.
-pub spec fn is_apportioned(counts: [Int], exact: [Fraction]) -> Bool {
-  is_choice(counts, exact) and every up in 0..exact.size {
+pub spec fn is_apportioned(leanings: [Leaning], counts: [Int], exact: [Fraction]) -> Bool {
+  leanings.size == exact.size and is_choice(counts, exact) and every up in 0..exact.size {
     every down in 0..exact.size {
       if exact[up].is_below(whole(counts[up])) and whole(counts[down]).is_below(exact[down]) {
-        deserves_more(up, exact[up], down, exact[down])
-      }
-    }
-  }
-}
-
-// The same, except that no number goes up while one with a higher priority goes down.
-pub spec fn is_apportioned_by(priorities: [Int], counts: [Int], exact: [Fraction]) -> Bool {
-  priorities.size == exact.size and is_choice(counts, exact) and every up in 0..exact.size {
-    every down in 0..exact.size {
-      if exact[up].is_below(whole(counts[up])) and whole(counts[down]).is_below(exact[down]) {
-        priorities[up] > priorities[down]
-          or (priorities[up] == priorities[down]
-            and deserves_more(up, exact[up], down, exact[down]))
+        leanings[up].priority > leanings[down].priority
+          or (leanings[up] == leanings[down] and deserves_more(up, exact[up], down, exact[down]))
       }
     }
   }

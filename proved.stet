@@ -7,7 +7,9 @@ import ./quote { Quote }
 import ./rates { NoQuote, Rates, round_trip_rates }
 import ./ratio { Ratio }
 import ./rounded { Rounded }
-import ./statement { Statement, giving_way, is_opposite, mirrored, undoes, undoes_line }
+import ./statement {
+  Statement, giving_way, is_opposite, leanings_of, mirrored, undoes, undoes_line,
+}
 import ./total { Total }
 import ./weights { fault_of }
 
@@ -154,12 +156,13 @@ proof fn floor_pays_no_more(rounded: Rounded, tender: Tender, worth: Fraction) {
 // No other way to pay the lines of a statement or a split, each just below or just above its exact
 // amount, adds up to the payable total and is better. `other` counts units, or coins for cash.
 pub proof fn lines_move_least(made: Statement, rounding: Round, tender: Tender, other: [Int]) {
-  require made.is_rounded(rounding, tender)
+  require made.is_rounded(rounding, tender, balancing: none)
   require is_choice(other, made.exact_steps(tender)), other.sum() == made.total.paid_steps(tender)
 
   claim is_as_good(made.paid_steps(tender), other, made.exact_steps(tender))
 
-  apportion.is_the_best(made.paid_steps(tender), other, made.exact_steps(tender))
+  spec leanings = leanings_of(made.exact_steps(tender), rounding, none)
+  apportion.is_the_best(leanings, made.paid_steps(tender), other, made.exact_steps(tender))
 }
 
 // A refund at the same quotes cancels its charge's exact amount, however either is rounded. With
@@ -314,7 +317,7 @@ pub proof fn balancing_line_takes_the_difference(
   balancing: Int,
   tender: Tender,
 ) {
-  require 0 <= balancing < made.lines.size, made.is_balanced(rounding, tender, balancing)
+  require 0 <= balancing < made.lines.size, made.is_rounded(rounding, tender, balancing)
 
   spec alone = made.exact_steps(tender).map(exact => exact.rounded(rounding))
   spec difference = made.total.paid_steps(tender) - (alone.sum() - alone[balancing])
@@ -346,7 +349,7 @@ pub proof fn fewest_lines_give_way(
 ) {
   spec exact = made.exact_steps(tender)
 
-  require made.is_balanced(rounding, tender, balancing)
+  require made.is_rounded(rounding, tender, balancing)
   require is_choice(other, exact), other.sum() == made.total.paid_steps(tender)
 
   claim giving_way(made.paid_steps(tender), exact, rounding, balancing).sum()

@@ -3,7 +3,7 @@ part proofs/balancing, proofs/statement
 
 import big
 import ./amount { Amount }
-import ./apportion { apportion, in_steps, is_apportioned_by, is_choice }
+import ./apportion { Leaning, apportion, in_steps, is_apportioned, is_choice }
 import ./currency { Currency, Tender }
 import ./divisors
 import ./fraction { Fraction, sum_of, whole }
@@ -51,7 +51,7 @@ pub fn Statement.of(
   claim succeeds == every given in results { given.exact.currency == currency }
   claim if fails WrongCurrency(wrong) { wrong.is_first_of(results, currency) }
   claim if succeeds {
-    result.lists(results, currency) and result.is_rounded(rounding, tender)
+    result.lists(results, currency) and result.is_rounded(rounding, tender, balancing: none)
   }
 
   check_currency(results, currency)
@@ -77,7 +77,7 @@ pub fn Statement.balanced(
   }
 
   claim if succeeds {
-    result.lists(results, currency) and result.is_balanced(rounding, tender, balancing)
+    result.lists(results, currency) and result.is_rounded(rounding, tender, balancing)
   }
 
   check_currency(results, currency)
@@ -104,14 +104,14 @@ fn Statement.of_checked(
 ) -> Statement {
   proved require every given in results { given.exact.currency == currency }
 
-  claim result.lists(results, currency) and result.is_balanced(rounding, tender, balancing)
+  claim result.lists(results, currency) and result.is_rounded(rounding, tender, balancing)
 
   values = results.map(given => given.exact.value)
   sum = Ratio.sum(values)
   step = currency.step(tender)
   target = sum.rounded_steps(step, rounding)
   proof sum_in_steps(values, step, sum, target.value())
-  counts = apportion(values, line_priorities(values, step, rounding, balancing), step, target)
+  counts = apportion(values, line_leanings(values, step, rounding, balancing), step, target)
   var lines = List<Rounded>()
   for at, given in results {
     invariant lines.size == at and every i, line in lines {
@@ -133,20 +133,22 @@ fn Statement.of_checked(
   Statement { total, lines }
 }
 
-// Says which lines go up first. The balancing line comes after those that would go up by themselves
-// and before those that wouldn't, so no other line gives way until it has gone as far as it can.
-fn line_priorities(values: [Ratio], step: Ratio, rounding: Round, balancing: Int?) -> List<Int> {
+// With no balancing line, no line leans. With one, each other line leans the way that it would go
+// by itself. The balancing line stays neutral, so it goes up after those that lean upward and
+// before those that lean downward, and no other line gives way until it has gone as far as it can.
+fn line_leanings(values: [Ratio], step: Ratio, rounding: Round, balancing: Int?) -> List<Leaning> {
   proved require step.sign() > 0
 
-  claim result == priorities_of(in_steps(values, step), rounding, balancing)
+  claim result == leanings_of(in_steps(values, step), rounding, balancing)
 
   List.filled_by(values.size, at => {
-    if balancing is none or balancing == at { return 0 }
+    if balancing is none or balancing == at { return Leaning.neutral }
     alone = values[at].rounded_steps(step, rounding)
     spec count = alone.value()
     paid = step.mul(Ratio.from_integer(alone))
     proof goes_alone(values[at].fraction(), step.fraction(), rounding, count, paid.fraction())
-    paid.compare(values[at])
+    change = paid.compare(values[at])
+    if change > 0 { :upward } else if change < 0 { :downward } else { :neutral }
   })
 }
 
@@ -162,7 +164,7 @@ internal fn Statement.of_shares(
 ) -> Statement {
   proved require sum.fraction().top > 0 and sum.fraction().is_worth(sum_of(fractions(weights)))
 
-  claim result.splits(amount, weights) and result.is_balanced(rounding, tender, balancing)
+  claim result.splits(amount, weights) and result.is_rounded(rounding, tender, balancing)
 
   for_weight_one = amount.scale(sum.inverse())
   shares = weights.map(weight => for_weight_one.scale(weight).round(rounding, tender))
@@ -193,31 +195,32 @@ pub spec fn Statement.lists(self, results: [Rounded], currency: Currency) -> Boo
 }
 
 // Whether the payable figures are the ones that these choices call for.
-pub spec fn Statement.is_rounded(self, rounding: Round, tender: Tender) -> Bool {
-  @is_balanced(rounding, tender, none)
-}
-
-// The same, for a statement that may have a balancing line.
-pub spec fn Statement.is_balanced(self, rounding: Round, tender: Tender, balancing: Int?) -> Bool {
+pub spec fn Statement.is_rounded(self, rounding: Round, tender: Tender, balancing: Int?) -> Bool {
   @total.is_rounded(rounding, tender)
     and (every line in @lines { line.is_payable(tender) })
     and @paid_steps(tender).sum() == @total.paid_steps(tender)
-    and is_apportioned_by(
-      priorities_of(@exact_steps(tender), rounding, balancing),
+    and is_apportioned(
+      leanings_of(@exact_steps(tender), rounding, balancing),
       @paid_steps(tender),
       @exact_steps(tender),
     )
 }
 
-// With no balancing line, all lines rank alike. With one, the others rank by the way they lean.
-pub spec fn priorities_of(exact: [Fraction], rounding: Round, balancing: Int?) -> [Int] {
-  range_list(0, exact.size)
-    .map(at => if balancing is none or balancing == at { 0 } else { leaning(exact[at], rounding) })
+// The way that each line leans. Only the lines beside a balancing one lean at all.
+pub spec fn leanings_of(exact: [Fraction], rounding: Round, balancing: Int?) -> [Leaning] {
+  range_list(0, exact.size).map(at => {
+    if balancing is none or balancing == at {
+      Leaning.neutral
+    } else {
+      leaning_alone(exact[at], rounding)
+    }
+  })
 }
 
-// 1 if the number goes up when it's rounded by itself, -1 if it goes down, and 0 if it's whole.
-pub spec fn leaning(exact: Fraction, rounding: Round) -> Int {
-  whole(exact.rounded(rounding)).minus(exact).top.sign()
+// The way that a number goes when it's rounded by itself, which is neither way if it's whole.
+pub spec fn leaning_alone(exact: Fraction, rounding: Round) -> Leaning {
+  alone = whole(exact.rounded(rounding))
+  if exact.is_below(alone) { :upward } else if alone.is_below(exact) { :downward } else { :neutral }
 }
 
 // 1 for each line, other than the balancing one, that isn't paid as it would be by itself, or

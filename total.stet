@@ -234,7 +234,7 @@ pub fn Total.split(
   claim if fails InvalidWeights(reason) { fault_of(weights) == reason }
   claim if succeeds {
     result.size == @parts().size and every at, part in @parts() {
-      result[at].splits(part, weights) and result[at].is_rounded(rounding, tender)
+      result[at].splits(part, weights) and result[at].is_rounded(rounding, tender, balancing: none)
     }
   }
 
@@ -259,7 +259,7 @@ pub fn Total.split_balanced(
 
   claim if succeeds {
     result.size == @parts().size and every at, part in @parts() {
-      result[at].splits(part, weights) and result[at].is_balanced(rounding, tender, balancing)
+      result[at].splits(part, weights) and result[at].is_rounded(rounding, tender, balancing)
     }
   }
 

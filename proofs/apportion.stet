@@ -1,9 +1,9 @@
 // Why apportioning reaches its target, and by the best choice.
 part of apportion
 
-spec fn Candidate.stands_for(self, exact: [Fraction], priorities: [Int]) -> Bool {
+spec fn Candidate.stands_for(self, exact: [Fraction], leanings: [Leaning]) -> Bool {
   @at < exact.size
-    and priorities.get(@at) == @priority
+    and leanings.get(@at) == @leaning
     and exact[@at].gap().top > 0
     and @gap.fraction().is_worth(exact[@at].gap())
     and @is_negative == (exact[@at].top < 0)
@@ -63,7 +63,7 @@ proof fn rough_order(rough_a: Int, a: Fraction, rough_b: Int, b: Fraction, bit: 
 spec fn Candidate.outranks(self, other: Candidate) -> Bool {
   opaque
 
-  if @priority != other.priority { return @priority > other.priority }
+  if @leaning != other.leaning { return @leaning.priority > other.leaning.priority }
   other.gap.fraction().is_below(@gap.fraction())
     or (@gap == other.gap
       and ((@at < other.at and not @is_negative) or (other.at < @at and other.is_negative)))
@@ -99,16 +99,16 @@ proof fn can_be_sorted(candidates: [Candidate]) {
 proof fn first_ones_are_raised(
   counts: [Int],
   exact: [Fraction],
-  priorities: [Int],
+  leanings: [Leaning],
   ranked: [Candidate],
   raised: Int,
 ) {
   require counts.size == exact.size,
-    priorities.size == exact.size,
+    leanings.size == exact.size,
     0 <= raised <= ranked.size,
     every value in exact { value.bottom > 0 }
   require ranked.sorted((a, b) => a.outranks(b)),
-    every candidate in ranked { candidate.stands_for(exact, priorities) }
+    every candidate in ranked { candidate.stands_for(exact, leanings) }
   require every i in 0..exact.size {
     exact[i].gap().top == 0 or ranked.any(candidate => candidate.at == i)
   }
@@ -117,14 +117,13 @@ proof fn first_ones_are_raised(
     count == exact[i].floor() + (if ranked[..raised].any(first => first.at == i) { 1 } else { 0 })
   }
 
-  claim is_apportioned_by(priorities, counts, exact)
+  claim is_apportioned(leanings, counts, exact)
 
   prove every up in 0..exact.size {
     every down in 0..exact.size {
       if exact[up].is_below(whole(counts[up])) and whole(counts[down]).is_below(exact[down]) {
-        priorities[up] > priorities[down]
-          or (priorities[up] == priorities[down]
-            and deserves_more(up, exact[up], down, exact[down]))
+        leanings[up].priority > leanings[down].priority
+          or (leanings[up] == leanings[down] and deserves_more(up, exact[up], down, exact[down]))
       }
     }
   } by {
@@ -132,16 +131,16 @@ proof fn first_ones_are_raised(
     if ranked[..raised].find_where(first => first.at == up) is some(a)
         and ranked.find_where(other => other.at == down) is some(b) {
       order_is_strict(ranked[a], ranked[b], ranked[b])
-      order_is_deserved(ranked[a], ranked[b], exact, priorities)
+      order_is_deserved(ranked[a], ranked[b], exact, leanings)
     }
   }
 }
 
-proof fn order_is_deserved(a: Candidate, b: Candidate, exact: [Fraction], priorities: [Int]) {
-  require a.stands_for(exact, priorities), b.stands_for(exact, priorities), a.outranks(b)
+proof fn order_is_deserved(a: Candidate, b: Candidate, exact: [Fraction], leanings: [Leaning]) {
+  require a.stands_for(exact, leanings), b.stands_for(exact, leanings), a.outranks(b)
 
-  claim a.priority >= b.priority
-  claim if a.priority == b.priority { deserves_more(a.at, exact[a.at], b.at, exact[b.at]) }
+  claim a.leaning.priority >= b.leaning.priority
+  claim if a.leaning == b.leaning { deserves_more(a.at, exact[a.at], b.at, exact[b.at]) }
 }
 
 // If two choices have the same sum, one that's higher at one place is lower at another.
@@ -165,9 +164,9 @@ proof fn larger_sum(counts: [Int], other: [Int]) {
 }
 
 // Only one choice with a given sum is apportioned.
-proof fn one_choice(counts: [Int], other: [Int], exact: [Fraction], priorities: [Int], up: Int) {
-  require is_apportioned_by(priorities, counts, exact),
-    is_apportioned_by(priorities, other, exact),
+proof fn one_choice(counts: [Int], other: [Int], exact: [Fraction], leanings: [Leaning], up: Int) {
+  require is_apportioned(leanings, counts, exact),
+    is_apportioned(leanings, other, exact),
     counts.sum() == other.sum()
   require 0 <= up < exact.size
 
@@ -195,17 +194,17 @@ proof fn two_neighbors(exact: Fraction, low: Int, high: Int) {
 internal proof fn opposite_counts(
   refund: [Int],
   refund_exact: [Fraction],
-  refund_priorities: [Int],
+  refund_leanings: [Leaning],
   charge: [Int],
   exact: [Fraction],
-  priorities: [Int],
+  leanings: [Leaning],
 ) {
-  require is_apportioned_by(refund_priorities, refund, refund_exact),
-    is_apportioned_by(priorities, charge, exact),
+  require is_apportioned(refund_leanings, refund, refund_exact),
+    is_apportioned(leanings, charge, exact),
     refund.sum() == -charge.sum()
   require refund_exact.size == exact.size,
     every at in 0..exact.size { refund_exact[at] == exact[at].negated() }
-  require every at in 0..exact.size { refund_priorities[at] == -priorities[at] }
+  require every at in 0..exact.size { refund_leanings[at].priority == -leanings[at].priority }
 
   claim every at in 0..exact.size { refund[at] == -charge[at] }
 
@@ -215,9 +214,8 @@ internal proof fn opposite_counts(
   prove every up in 0..exact.size {
     every down in 0..exact.size {
       if exact[up].is_below(whole(other[up])) and whole(other[down]).is_below(exact[down]) {
-        priorities[up] > priorities[down]
-          or (priorities[up] == priorities[down]
-            and deserves_more(up, exact[up], down, exact[down]))
+        leanings[up].priority > leanings[down].priority
+          or (leanings[up] == leanings[down] and deserves_more(up, exact[up], down, exact[down]))
       }
     }
   } by {
@@ -227,8 +225,8 @@ internal proof fn opposite_counts(
   }
 
   prove every at in 0..exact.size { other[at] == charge[at] } by {
-    one_choice(other, charge, exact, priorities, at)
-    one_choice(charge, other, exact, priorities, at)
+    one_choice(other, charge, exact, leanings, at)
+    one_choice(charge, other, exact, leanings, at)
   }
 }
 
@@ -238,14 +236,16 @@ proof fn opposite_gap(exact: Fraction, count: Int) {
   claim exact.negated().gap().top == exact.bottom - exact.gap().top and exact.top != 0
 }
 
-// Any other choice can be turned into the apportioned one by trades, none of which makes it worse.
-internal proof fn is_the_best(counts: [Int], other: [Int], exact: [Fraction]) {
-  require is_apportioned(counts, exact), is_choice(other, exact), counts.sum() == other.sum()
+// If no number leans, any other choice can be turned into the apportioned one by trades, none of
+// which makes it worse.
+internal proof fn is_the_best(leanings: [Leaning], counts: [Int], other: [Int], exact: [Fraction]) {
+  require is_apportioned(leanings, counts, exact), every leaning in leanings { leaning is :neutral }
+  require is_choice(other, exact), counts.sum() == other.sum()
 
   claim is_as_good(counts, other, exact)
 
   same_bottom(counts, other, exact)
-  never_farther(counts, other, exact)
+  never_farther(leanings, counts, other, exact)
   prove every at in 0..counts.size {
     if distance(counts, exact).top == distance(other, exact).top
         and counts[..at] == other[..at]
@@ -264,8 +264,8 @@ internal proof fn is_the_best(counts: [Int], other: [Int], exact: [Fraction]) {
     ) is some(later) {
       (up, down) = if counts[at] > other[at] { (at, later) } else { (later, at) }
       prove at < later
-      trade(counts, other, exact, up, down)
-      never_farther(counts, traded(other, up, down), exact)
+      trade(leanings, counts, other, exact, up, down)
+      never_farther(leanings, counts, traded(other, up, down), exact)
     }
   }
 }
@@ -279,8 +279,9 @@ spec fn differences(counts: [Int], other: [Int]) -> Int {
   range_list(0, counts.size).sum(at => if counts.get(at) == other.get(at) { 0 } else { 1 })
 }
 
-proof fn never_farther(counts: [Int], other: [Int], exact: [Fraction]) {
-  require is_apportioned(counts, exact), is_choice(other, exact), counts.sum() == other.sum()
+proof fn never_farther(leanings: [Leaning], counts: [Int], other: [Int], exact: [Fraction]) {
+  require is_apportioned(leanings, counts, exact), every leaning in leanings { leaning is :neutral }
+  require is_choice(other, exact), counts.sum() == other.sum()
   decreases differences(counts, other)
 
   claim distance(counts, exact).top <= distance(other, exact).top
@@ -288,16 +289,24 @@ proof fn never_farther(counts: [Int], other: [Int], exact: [Fraction]) {
   if range_list(0, exact.size).find_where(at => counts[at] < other[at]) is some(down) {
     lower_place(other, counts, down)
     if range_list(0, exact.size).find_where(at => counts[at] > other[at]) is some(up) {
-      trade(counts, other, exact, up, down)
-      never_farther(counts, traded(other, up, down), exact)
+      trade(leanings, counts, other, exact, up, down)
+      never_farther(leanings, counts, traded(other, up, down), exact)
     }
   } else {
     larger_sum(counts, other)
   }
 }
 
-proof fn trade(counts: [Int], other: [Int], exact: [Fraction], up: Int, down: Int) {
-  require is_apportioned(counts, exact), is_choice(other, exact)
+proof fn trade(
+  leanings: [Leaning],
+  counts: [Int],
+  other: [Int],
+  exact: [Fraction],
+  up: Int,
+  down: Int,
+) {
+  require is_apportioned(leanings, counts, exact), every leaning in leanings { leaning is :neutral }
+  require is_choice(other, exact)
   require 0 <= up < exact.size,
     0 <= down < exact.size,
     counts[up] > other[up],

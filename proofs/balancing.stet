@@ -1,4 +1,4 @@
-// Why the priorities spare as many lines as they can.
+// Why the leanings spare as many lines as they can.
 part of statement
 
 // The lines that give way all go in one direction, and the balancing line has gone as far that way
@@ -10,7 +10,7 @@ internal proof fn fewest_give_way(
   rounding: Round,
   balancing: Int,
 ) {
-  require is_apportioned_by(priorities_of(exact, rounding, balancing), paid, exact)
+  require is_apportioned(leanings_of(exact, rounding, balancing), paid, exact)
   require is_choice(other, exact), other.sum() == paid.sum()
 
   spec ours = giving_way(paid, exact, rounding, balancing)
@@ -38,7 +38,7 @@ proof fn same_direction(
   at: Int,
   other: Int,
 ) {
-  require is_apportioned_by(priorities_of(exact, rounding, balancing), paid, exact)
+  require is_apportioned(leanings_of(exact, rounding, balancing), paid, exact)
   require 0 <= moved < exact.size, 0 <= at < exact.size, exact[at].is_near(other)
   require moved != balancing, paid[moved] != exact[moved].rounded(rounding)
 
@@ -74,7 +74,7 @@ internal proof fn none_gives_way(
   rounding: Round,
   balancing: Int,
 ) {
-  require is_apportioned_by(priorities_of(exact, rounding, balancing), paid, exact)
+  require is_apportioned(leanings_of(exact, rounding, balancing), paid, exact)
   require 0 <= balancing < exact.size, is_choice(asked, exact), asked.sum() == paid.sum()
   require every at in 0..exact.size { at == balancing or asked[at] == exact[at].rounded(rounding) }
 

@@ -25,7 +25,8 @@ proof fn goes_alone(value: Fraction, step: Fraction, rounding: Round, count: Int
   require value.bottom > 0, step.top > 0, paid.is_worth(step.times(whole(count)))
   require big.is_rounded_quotient(count, exact.top, exact.bottom, rounding)
 
-  claim leaning(exact, rounding) == paid.minus(value).top.sign()
+  claim (leaning_alone(exact, rounding) is :upward) == value.is_below(paid)
+  claim (leaning_alone(exact, rounding) is :downward) == paid.is_below(value)
 
   fraction.one_rounding(exact, count, rounding)
   fraction.same_order(paid, step.times(whole(count)), value)
@@ -102,8 +103,8 @@ internal proof fn opposite_lines_undo(
   tender: Tender,
   balancing: Int?,
 ) {
-  require refund.is_balanced(mirrored(rounding), tender, balancing),
-    charge.is_balanced(rounding, tender, balancing)
+  require refund.is_rounded(mirrored(rounding), tender, balancing),
+    charge.is_rounded(rounding, tender, balancing)
   require refund.total.exact.currency == charge.total.exact.currency,
     refund.lines.size == charge.lines.size
   require every at, line in refund.lines { is_opposite(line.exact, charge.lines[at].exact) }
@@ -134,19 +135,21 @@ internal proof fn opposite_lines_undo(
     opposite_steps(refund.lines[at].exact, charge.lines[at].exact, tender)
   }
 
-  spec priorities = priorities_of(charge.exact_steps(tender), rounding, balancing)
-  spec refund_priorities = priorities_of(refund.exact_steps(tender), mirrored(rounding), balancing)
-  prove every at in 0..charge.lines.size { refund_priorities[at] == -priorities[at] } by {
+  spec leanings = leanings_of(charge.exact_steps(tender), rounding, balancing)
+  spec refund_leanings = leanings_of(refund.exact_steps(tender), mirrored(rounding), balancing)
+  prove every at in 0..charge.lines.size {
+    refund_leanings[at].priority == -leanings[at].priority
+  } by {
     opposite_leaning(charge.exact_steps(tender)[at], rounding)
   }
 
   apportion.opposite_counts(
     refund.paid_steps(tender),
     refund.exact_steps(tender),
-    refund_priorities,
+    refund_leanings,
     charge.paid_steps(tender),
     charge.exact_steps(tender),
-    priorities,
+    leanings,
   )
   prove every at, line in refund.lines { undoes_line(line, charge.lines[at]) } by {
     prove refund.paid_steps(tender)[at] == -charge.paid_steps(tender)[at]
@@ -201,7 +204,8 @@ proof fn rounds_to_opposite(refund: Int, charge: Int, exact: Fraction, rounding:
 proof fn opposite_leaning(exact: Fraction, rounding: Round) {
   require exact.bottom > 0
 
-  claim leaning(exact.negated(), mirrored(rounding)) == -leaning(exact, rounding)
+  claim leaning_alone(exact.negated(), mirrored(rounding)).priority
+    == -leaning_alone(exact, rounding).priority
 
   rounds_to_opposite(
     exact.negated().rounded(mirrored(rounding)),
