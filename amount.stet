@@ -16,7 +16,7 @@ pub spec fn Amount.fraction(self) -> Fraction { @value.fraction() }
 
 // The same, counted in smallest units, or in coins for cash.
 pub spec fn Amount.in_steps(self, tender: Tender) -> Fraction {
-  @fraction().times(@currency.step(tender).fraction().inverse())
+  @fraction().times(@currency.step_fraction(tender).inverse())
 }
 
 pub Amount is Shown {

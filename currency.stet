@@ -1,5 +1,5 @@
 // A currency, as the program's author declares it. None are built in.
-import ./fraction { written_value }
+import ./fraction { Fraction, written_value }
 import ./ratio { NotANumber, Ratio }
 
 // Two currencies are the same only if their codes and both of their units are.
@@ -98,8 +98,16 @@ pub type Tender = account | cash
 
 // Returns the smallest amount that can be paid this way.
 pub fn Currency.step(self, tender: Tender) -> read Ratio {
+  claim result.fraction() == @step_fraction(tender)
+
   match tender {
     :account => @unit
     :cash => @cash_unit
   }
+}
+
+// The same, for use in claims. It's spelled out again on purpose, as a check on `step`: if claims
+// called that, they would still hold with the unit and the coin swapped.
+pub spec fn Currency.step_fraction(self, tender: Tender) -> Fraction {
+  (if tender is :cash { @cash_unit } else { @unit }).fraction()
 }

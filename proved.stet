@@ -148,7 +148,7 @@ proof fn floor_pays_no_more(rounded: Rounded, tender: Tender, worth: Fraction) {
   fraction.fewer_steps(
     rounded.exact.fraction(),
     rounded.payable.fraction(),
-    rounded.exact.currency.step(tender).fraction(),
+    rounded.exact.currency.step_fraction(tender),
   )
   fraction.same_order(rounded.exact.fraction(), worth, rounded.payable.fraction())
 }
@@ -157,12 +157,13 @@ proof fn floor_pays_no_more(rounded: Rounded, tender: Tender, worth: Fraction) {
 // amount, adds up to the payable total and is better. `other` counts units, or coins for cash.
 pub proof fn lines_move_least(made: Statement, rounding: Round, tender: Tender, other: [Int]) {
   require made.is_rounded(rounding, tender, balancing: none)
-  require is_choice(other, made.exact_steps(tender)), other.sum() == made.total.paid_steps(tender)
+  require is_choice(other, made.lines_in_steps(tender)),
+    other.sum() == made.total.paid_steps(tender)
 
-  claim is_as_good(made.paid_steps(tender), other, made.exact_steps(tender))
+  claim is_as_good(made.paid_steps(tender), other, made.lines_in_steps(tender))
 
-  spec leanings = leanings_of(made.exact_steps(tender), rounding, none)
-  apportion.is_the_best(leanings, made.paid_steps(tender), other, made.exact_steps(tender))
+  spec leanings = leanings_of(made.lines_in_steps(tender), rounding, none)
+  apportion.is_the_best(leanings, made.paid_steps(tender), other, made.lines_in_steps(tender))
 }
 
 // A refund at the same quotes cancels its charge's exact amount, however either is rounded. With
@@ -319,10 +320,10 @@ pub proof fn balancing_line_takes_the_difference(
 ) {
   require 0 <= balancing < made.lines.size, made.is_rounded(rounding, tender, balancing)
 
-  spec alone = made.exact_steps(tender).map(exact => exact.rounded(rounding))
+  spec alone = made.lines_in_steps(tender).map(exact => exact.rounded(rounding))
   spec difference = made.total.paid_steps(tender) - (alone.sum() - alone[balancing])
 
-  require made.exact_steps(tender)[balancing].is_near(difference)
+  require made.lines_in_steps(tender)[balancing].is_near(difference)
 
   claim made.lines[balancing].paid_steps(tender) == difference
   claim every at, line in made.lines { at == balancing or line.is_rounded(rounding, tender) }
@@ -331,7 +332,7 @@ pub proof fn balancing_line_takes_the_difference(
   statement.none_gives_way(
     made.paid_steps(tender),
     asked,
-    made.exact_steps(tender),
+    made.lines_in_steps(tender),
     rounding,
     balancing,
   )
@@ -347,7 +348,7 @@ pub proof fn fewest_lines_give_way(
   tender: Tender,
   other: [Int],
 ) {
-  spec exact = made.exact_steps(tender)
+  spec exact = made.lines_in_steps(tender)
 
   require made.is_rounded(rounding, tender, balancing)
   require is_choice(other, exact), other.sum() == made.total.paid_steps(tender)

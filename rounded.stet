@@ -1,4 +1,5 @@
-// The one place where an amount is rounded.
+// An exact amount, with what's paid for it and the remainder. Every such result is built here. A
+// lone amount's figure is chosen here too, and a statement's in statement.stet and apportion.stet.
 import big { Integer }
 import ./amount { Amount }
 import ./currency { Tender }
@@ -97,29 +98,23 @@ pub spec fn first_uses(exchanges: [Exchange]) -> [Quote] {
   if earlier.has(last.quote) { earlier } else { earlier + [last.quote] }
 }
 
-// Whether the payable amount is the one that these choices call for.
-pub spec fn Rounded.is_rounded(self, rounding: Round, tender: Tender) -> Bool {
-  currency = @exact.currency
-  step = (if tender is :cash { currency.cash_unit } else { currency.unit }).fraction()
-  payable = @payable.fraction()
-  in_steps = @exact.fraction().times(step.inverse())
-  payable.is_multiple_of(step)
-    and big.is_rounded_quotient(payable.steps(step), in_steps.top, in_steps.bottom, rounding)
-    and @remainder.fraction().is_below(step)
-    and @remainder.fraction().negated().is_below(step)
-}
-
 // Whether the payable amount is a whole number of units, or of coins for cash, and is less than one
 // of those from the exact amount.
 pub spec fn Rounded.is_payable(self, tender: Tender) -> Bool {
-  currency = @exact.currency
-  step = (if tender is :cash { currency.cash_unit } else { currency.unit }).fraction()
+  step = @exact.currency.step_fraction(tender)
   @payable.fraction().is_multiple_of(step)
     and @remainder.fraction().is_below(step)
     and @remainder.fraction().negated().is_below(step)
 }
 
+// Whether it's also the one that this way of rounding calls for.
+pub spec fn Rounded.is_rounded(self, rounding: Round, tender: Tender) -> Bool {
+  exact = @exact.in_steps(tender)
+  @is_payable(tender)
+    and big.is_rounded_quotient(@paid_steps(tender), exact.top, exact.bottom, rounding)
+}
+
 // How many units are paid, or how many coins for cash.
 pub spec fn Rounded.paid_steps(self, tender: Tender) -> Int {
-  @payable.fraction().steps(@exact.currency.step(tender).fraction())
+  @payable.fraction().steps(@exact.currency.step_fraction(tender))
 }

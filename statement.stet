@@ -200,9 +200,9 @@ pub spec fn Statement.is_rounded(self, rounding: Round, tender: Tender, balancin
     and (every line in @lines { line.is_payable(tender) })
     and @paid_steps(tender).sum() == @total.paid_steps(tender)
     and is_apportioned(
-      leanings_of(@exact_steps(tender), rounding, balancing),
+      leanings_of(@lines_in_steps(tender), rounding, balancing),
       @paid_steps(tender),
-      @exact_steps(tender),
+      @lines_in_steps(tender),
     )
 }
 
@@ -236,7 +236,7 @@ pub spec fn Statement.paid_steps(self, tender: Tender) -> [Int] {
 }
 
 // Each line's exact amount, counted in the same way.
-pub spec fn Statement.exact_steps(self, tender: Tender) -> [Fraction] {
+pub spec fn Statement.lines_in_steps(self, tender: Tender) -> [Fraction] {
   @lines.map(line => line.exact.in_steps(tender))
 }
 

@@ -47,7 +47,7 @@ proof fn lines_add_up(total: Rounded, lines: [Rounded], tender: Tender) {
 
   claim total.payable.fraction().is_worth(paid) and total.remainder.fraction().is_worth(left)
 
-  spec step = total.exact.currency.step(tender).fraction()
+  spec step = total.exact.currency.step_fraction(tender)
   spec counts = lines.map(line => line.paid_steps(tender))
   fraction.sum_of_multiples(lines.map(line => line.payable.fraction()), counts, step)
   fraction.made_of_steps(total.payable.fraction(), step)
@@ -130,25 +130,25 @@ internal proof fn opposite_lines_undo(
   opposite_figures(refund.total, charge.total, tender)
 
   prove every at in 0..charge.lines.size {
-    refund.exact_steps(tender)[at] == charge.exact_steps(tender)[at].negated()
+    refund.lines_in_steps(tender)[at] == charge.lines_in_steps(tender)[at].negated()
   } by {
     opposite_steps(refund.lines[at].exact, charge.lines[at].exact, tender)
   }
 
-  spec leanings = leanings_of(charge.exact_steps(tender), rounding, balancing)
-  spec refund_leanings = leanings_of(refund.exact_steps(tender), mirrored(rounding), balancing)
+  spec leanings = leanings_of(charge.lines_in_steps(tender), rounding, balancing)
+  spec refund_leanings = leanings_of(refund.lines_in_steps(tender), mirrored(rounding), balancing)
   prove every at in 0..charge.lines.size {
     refund_leanings[at].priority == -leanings[at].priority
   } by {
-    opposite_leaning(charge.exact_steps(tender)[at], rounding)
+    opposite_leaning(charge.lines_in_steps(tender)[at], rounding)
   }
 
   apportion.opposite_counts(
     refund.paid_steps(tender),
-    refund.exact_steps(tender),
+    refund.lines_in_steps(tender),
     refund_leanings,
     charge.paid_steps(tender),
-    charge.exact_steps(tender),
+    charge.lines_in_steps(tender),
     leanings,
   )
   prove every at, line in refund.lines { undoes_line(line, charge.lines[at]) } by {
@@ -223,7 +223,7 @@ proof fn opposite_figures(refund: Rounded, charge: Rounded, tender: Tender) {
 
   claim undoes_line(refund, charge)
 
-  spec step = charge.exact.currency.step(tender).fraction()
+  spec step = charge.exact.currency.step_fraction(tender)
   spec (paid, left) = (charge.payable.fraction().negated(), charge.remainder.fraction().negated())
   spec both = refund.payable.fraction().plus(refund.remainder.fraction())
   fraction.made_of_steps(charge.payable.fraction(), step)
@@ -279,7 +279,7 @@ internal proof fn same_figures(a: Rounded, b: Rounded, rounding: Round, tender: 
 
   claim a == b
 
-  spec step = a.exact.currency.step(tender).fraction()
+  spec step = a.exact.currency.step_fraction(tender)
   spec (paid, left) = (b.payable.fraction(), b.remainder.fraction())
   fraction.one_rounding(a.exact.in_steps(tender), a.paid_steps(tender), rounding)
   fraction.one_rounding(a.exact.in_steps(tender), b.paid_steps(tender), rounding)
