@@ -5,7 +5,6 @@ import big
 import ./amount { Amount }
 import ./apportion { Leaning, apportion, in_steps, is_apportioned, is_choice }
 import ./currency { Currency, Tender }
-import ./divisors
 import ./fraction { Fraction, sum_of, whole }
 import ./ratio { Ratio, fractions }
 import ./rounded { Rounded }
@@ -250,30 +249,4 @@ pub spec fn Statement.splits(self, amount: Amount, weights: [Ratio]) -> Bool {
       line.exact.fraction().is_worth(weights[at].fraction().times(for_weight_one))
         and line.exchanges.is_empty()
     }
-}
-
-// Whether each figure of `refund` is the opposite of the same figure of `charge`.
-pub spec fn undoes(refund: Statement, charge: Statement) -> Bool {
-  undoes_line(refund.total, charge.total)
-    and refund.lines.size == charge.lines.size
-    and every at, line in refund.lines { undoes_line(line, charge.lines[at]) }
-}
-
-pub spec fn undoes_line(refund: Rounded, charge: Rounded) -> Bool {
-  is_opposite(refund.exact, charge.exact)
-    and is_opposite(refund.payable, charge.payable)
-    and is_opposite(refund.remainder, charge.remainder)
-}
-
-pub spec fn is_opposite(a: Amount, b: Amount) -> Bool {
-  a.currency == b.currency and a.fraction().is_worth(b.fraction().negated())
-}
-
-// The way to round a refund.
-pub spec fn mirrored(rounding: Round) -> Round {
-  match rounding {
-    :floor => :ceiling
-    :ceiling => :floor
-    else => rounding
-  }
 }
