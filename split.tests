@@ -1,5 +1,8 @@
-import money { Amount, Currency, InvalidWeights, NoSuchLine, Quote, Rates, Ratio, Statement, Total }
-import ../helpers { amount, eur, payables, remainders, usd }
+// Examples of splitting an amount or a total, which have no module of their own.
+import ./money {
+  Amount, Currency, InvalidWeights, NoSuchLine, Quote, Rates, Ratio, Statement, Total,
+}
+import ./helpers { amount, eur, payables, remainders, usd }
 
 // Reads text such as "1:0.5:1/3".
 fn by(weights: Str) -> List<Ratio> { weights.split(':').map(weight => Ratio.parse(weight)) }
