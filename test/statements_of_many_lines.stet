@@ -40,9 +40,9 @@ fn year_of_receipts(usd: Currency) -> List<Rounded> {
   var rng = random.new(1), boards = List<Rates>(), receipts = List<Rounded>()
   for day in 0..day_count {
     var rates = Rates()
-    rates.put(Quote(usd, eur, Ratio(1, 2), selling_rate(day, edit rng)))
+    rates.put(Quote(usd, eur, Ratio(1, 2), rate_for_day(day, edit rng)))
     for currency in currencies {
-      rates.put(Quote(eur, currency, Ratio(1, 2), selling_rate(day, edit rng)))
+      rates.put(Quote(eur, currency, Ratio(1, 2), rate_for_day(day, edit rng)))
     }
 
     boards.push(rates)
@@ -59,7 +59,7 @@ fn year_of_receipts(usd: Currency) -> List<Rounded> {
 
 fn receipts_at_one_rate_a_day(usd: Currency) -> List<Ratio> {
   var rng = random.new(2), rates = List<Ratio>(), values = List<Ratio>()
-  for day in 0..day_count { rates.push(selling_rate(day, edit rng)) }
+  for day in 0..day_count { rates.push(rate_for_day(day, edit rng)) }
   for line in 0..line_count {
     values.push(Amount.from_units(rng.below(50_000), usd).value.div(rates[line % day_count]))
   }
@@ -68,7 +68,7 @@ fn receipts_at_one_rate_a_day(usd: Currency) -> List<Ratio> {
 }
 
 // No two days have the same rate, so every quote is different.
-fn selling_rate(day: Int, edit rng: random.Rng) -> Ratio {
+fn rate_for_day(day: Int, edit rng: random.Rng) -> Ratio {
   Ratio(900_000 + 500 * day + rng.below(500), 1_000_000)
 }
 

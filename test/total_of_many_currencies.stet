@@ -15,7 +15,7 @@ fn many_lines() {
   var currencies = List<Currency>(), rates = Rates(), total = Total()
   for n in 0..currency_count {
     currency = Currency("C{n}", "0.01")
-    rates.put(Quote(home, currency, Ratio(1, 2), selling_rate(n)))
+    rates.put(Quote(home, currency, Ratio(1, 2), rate_for_currency(n)))
     currencies.push(currency)
   }
 
@@ -25,13 +25,16 @@ fn many_lines() {
 
   result = rates.convert_total(total, home, :half_even)
   var expected = Ratio(0, 1)
-  for n in 0..currency_count { expected = expected.add(Ratio(1990, 1).div(selling_rate(n))) }
+  for n in 0..currency_count {
+    expected = expected.add(Ratio(1990, 1).div(rate_for_currency(n)))
+  }
+
   if result.payable.add(result.remainder).value != expected { panic("the total is wrong") }
   if result.quotes().size != currency_count { panic("a quote is missing") }
   Console.print("{line_count} lines in {currency_count} currencies come to {result.payable}")
 }
 
-fn selling_rate(n: Int) -> Ratio { Ratio(1_000_003 + 7919 * n, 1_000_000) }
+fn rate_for_currency(n: Int) -> Ratio { Ratio(1_000_003 + 7919 * n, 1_000_000) }
 
 // Ten years of daily interest, with no rounding, is a number of some 20,000 digits.
 fn long_chain() {

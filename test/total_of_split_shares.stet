@@ -5,7 +5,7 @@ import money { Amount, Currency, Quote, Rates, Ratio, Statement, Total }
 const allowance = 3
 
 fn main() {
-  // slow/largest_totals.sh asks for the larger case.
+  // slow/total_of_split_shares.sh asks for the larger case.
   is_largest = Env.args() is [size] and size == "largest"
   if is_largest { check(100_000, "26788929.91 USD") } else { check(20_000, "5357050.22 USD") }
 }
