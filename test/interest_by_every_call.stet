@@ -1,10 +1,20 @@
-// Adding any short ratio of a long balance to it, by any call, gives what scaling does, and takes
-// only a few times as long.
-import big { Nat }
+// Adding interest at any short rate to a long balance, by any call, gives what scaling does, and
+// takes only a few times as long.
+import big { Integer }
 import money { Amount, Currency, Ratio, Statement, Total }
 import random { Rng }
+import ./support/numbers { random_whole }
+import ./support/timing { in_time, time_of }
 
-type Call = add | add_to_the_part | sub | total_add | total_sub | add_total | total_of | statement
+type Call =
+  | add
+  | add_to_the_interest
+  | sub
+  | total_add
+  | total_sub
+  | add_total
+  | total_of
+  | statement
 
 // This leaves room for a busy machine. A statement also has to round its lines and its total.
 fn allowance(call: Call) -> Int {
@@ -26,44 +36,34 @@ fn main() {
 // It has either sign, and its denominator is a power of ten half of the time.
 fn fraction(bytes: Int, edit rng: Rng) -> Ratio {
   bottom = if rng.below(2) == 0 {
-    Nat.from_u64(10).pow(bytes * 12 / 5)
+    Ratio.from_integer(Integer.from_int(10).pow(bytes * 12 / 5))
   } else {
-    whole(bytes, edit rng)
+    random_whole(bytes, edit rng)
   }
 
-  top = whole(bytes, edit rng).to_integer().mul_int(1 - 2 * rng.below(2))
-  Ratio.from_integer(top).div(Ratio.from_integer(bottom.to_integer()))
+  random_whole(bytes, edit rng).mul(Ratio.from_int(1 - 2 * rng.below(2))).div(bottom)
 }
 
-fn whole(bytes: Int, edit rng: Rng) -> Nat {
-  Nat.from_bytes(List.filled_by(bytes, _ => u8(1 + rng.below(255))))
-}
-
-// The best of several runs counts, since a pause could spoil any one of them.
 fn check(balance: Amount, rate: Ratio, call: Call) {
-  for _ in 0..5 {
-    start = Clock.monotonic()
-    expected = balance.scale(rate.add(Ratio.from_int(1)))
-    scaled = Clock.monotonic()
+  var expected = copy balance
+  by_scaling = time_of(() => { expected = balance.scale(rate.add(Ratio.from_int(1))) })
+  in_time(call.name, by_scaling * allowance(call), () => {
     if sum(balance, balance.scale(rate), call) != expected { panic("the sum is wrong") }
-    if Clock.monotonic() - scaled <= (scaled - start) * allowance(call) { return }
-  }
-
-  panic("that took too long")
+  }, tries: 5)
 }
 
-fn sum(balance: Amount, part: Amount, call: Call) -> Amount {
+fn sum(balance: Amount, interest: Amount, call: Call) -> Amount {
   var total = Total.of([balance])
   match call {
-    :add => return balance.add(part)
-    :add_to_the_part => return part.add(balance)
-    :sub => return balance.sub(part.neg())
-    :total_add => total.add(part)
-    :total_sub => total.sub(part.neg())
-    :add_total => total.add_total(Total.of([part]))
-    :total_of => total = Total.of([balance, part])
+    :add => return balance.add(interest)
+    :add_to_the_interest => return interest.add(balance)
+    :sub => return balance.sub(interest.neg())
+    :total_add => total.add(interest)
+    :total_sub => total.sub(interest.neg())
+    :add_total => total.add_total(Total.of([interest]))
+    :total_of => total = Total.of([balance, interest])
     :statement => {
-      lines = [balance, part].map(line => line.round(:half_even))
+      lines = [balance, interest].map(line => line.round(:half_even))
       return Statement.of(lines, balance.currency, :half_even).total.exact
     }
   }

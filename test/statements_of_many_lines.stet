@@ -1,6 +1,7 @@
 // Runs statements and splits of 100,000 lines through the built package, and checks the answers.
 import money { Amount, Currency, Quote, Rates, Ratio, Rounded, Statement }
 import random
+import ./support/timing { in_time }
 
 const line_count = 100_000
 const day_count = 365
@@ -12,24 +13,24 @@ const time_limit = 15s
 fn main() {
   usd = Currency("USD", "0.01")
   receipts = year_of_receipts(usd)
-  report = timed("a year of receipts", () => Statement.of(receipts, usd, :half_even))
+  report = check("a year of receipts", () => Statement.of(receipts, usd, :half_even))
   if report.total.quotes().size != day_count * (currency_count + 1) { panic("a quote is missing") }
-  _ = timed("the same, balanced", () => Statement.balanced(receipts, usd, :half_even, 0))
+  _ = check("the same, balanced", () => Statement.balanced(receipts, usd, :half_even, 0))
 
   bill = Amount.parse("1234567.89", usd)
   equal = List.filled(line_count, Ratio(1, 1))
-  _ = timed("equal shares", () => bill.split(equal, :half_even))
+  _ = check("equal shares", () => bill.split(equal, :half_even))
 
   // Rounded down, these are 56,789 cents short, and the balancing share can take only one.
-  _ = timed("equal shares, balanced", () => bill.split_balanced(equal, :floor, line_count - 1))
+  _ = check("equal shares, balanced", () => bill.split_balanced(equal, :floor, line_count - 1))
   rising = List.filled_by(line_count, n => Ratio.from_int(n))
-  _ = timed("different shares", () => bill.split(rising, :half_even))
+  _ = check("different shares", () => bill.split(rising, :half_even))
 
   // The sum of these weights has over a thousand digits, and so has every share.
   converted = receipts_at_one_rate_a_day(usd)
-  _ = timed("long shares, balanced", () => bill.split_balanced(converted, :half_even, 0))
-  spread = timed("shares of converted receipts", () => bill.split(converted, :half_even))
-  again = timed("a statement of those shares", () => Statement.of(spread.lines, usd, :half_even))
+  _ = check("long shares, balanced", () => bill.split_balanced(converted, :half_even, 0))
+  spread = check("shares of converted receipts", () => bill.split(converted, :half_even))
+  again = check("a statement of those shares", () => Statement.of(spread.lines, usd, :half_even))
   if again != spread { panic("the same exact amounts gave another statement") }
 }
 
@@ -72,13 +73,9 @@ fn rate_for_day(day: Int, edit rng: random.Rng) -> Ratio {
   Ratio(900_000 + 500 * day + rng.below(500), 1_000_000)
 }
 
-fn timed<E>(title: Str, make: fn() -> Statement fails E) -> Statement {
-  start = Clock.monotonic()
-  statement = make()
-  took = Clock.monotonic() - start
-  Console.print("{title}: {statement.total.payable} in {took}")
-  if took > time_limit { panic("that took too long") }
-
+// Makes a statement within the time limit, and checks its lines.
+fn check<E>(title: Str, make: fn() -> Statement fails E) -> Statement {
+  statement = in_time(title, time_limit, make)
   var cents = 0
   for line in statement.lines {
     cents += line.payable.to_units()

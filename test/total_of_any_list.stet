@@ -1,8 +1,9 @@
 // Whatever a list holds, its total is the same as by adding one at a time, and takes about as long
 // as the quicker of that and a statement for each currency.
-import big { Nat }
 import money { Amount, Currency, Ratio, Statement, Total }
 import random { Rng }
+import ./support/numbers { random_whole }
+import ./support/timing { in_time, time_of }
 
 // This is room for a busy machine.
 const allowance = 4
@@ -41,8 +42,8 @@ fn draw(kind: Kind, edit rng: Rng) -> List<Ratio> {
     :many_rates => multiples(fractions(2000, 3, edit rng), 10_000, edit rng)
     :one_long_base => multiples(fractions(1, 1000, edit rng), 500, edit rng)
     :one_long_denominator => {
-      bottom = whole(1000, edit rng)
-      List.filled_by(500, _ => whole(1000, edit rng).div(bottom))
+      bottom = random_whole(1000, edit rng)
+      List.filled_by(500, _ => random_whole(1000, edit rng).div(bottom))
     }
     :a_few_long_denominators => multiples(fractions(3, 1000, edit rng), 300, edit rng)
     :one_very_long =>
@@ -56,12 +57,7 @@ fn multiples(bases: [Ratio], count: Int, edit rng: Rng) -> List<Ratio> {
 }
 
 fn fractions(count: Int, bytes: Int, edit rng: Rng) -> List<Ratio> {
-  List.filled_by(count, _ => whole(bytes, edit rng).div(whole(bytes, edit rng)))
-}
-
-fn whole(bytes: Int, edit rng: Rng) -> Ratio {
-  digits = List.filled_by(bytes, _ => u8(1 + rng.below(255)))
-  Ratio.from_integer(Nat.from_bytes(digits).to_integer())
+  List.filled_by(count, _ => random_whole(bytes, edit rng).div(random_whole(bytes, edit rng)))
 }
 
 fn check(title: Str, amounts: [Amount], currencies: [Currency]) {
@@ -79,22 +75,8 @@ fn check(title: Str, amounts: [Amount], currencies: [Currency]) {
     })
   }
 
-  // The best of several runs counts, since a pause could spoil any one of them.
   limit = min(by_adding, by_statements) * allowance
-  for _ in 0..5 {
-    took = time_of(() => {
-      if Total.of(amounts) != expected { panic("the total is wrong") }
-    })
-
-    Console.print("{title}: {took}, by adding {by_adding}, by statements {by_statements}")
-    if took <= limit { return }
-  }
-
-  panic("that took too long")
-}
-
-fn time_of<E>(work: fn() fails E) -> Duration {
-  start = Clock.monotonic()
-  work()
-  Clock.monotonic() - start
+  in_time(title, limit, () => {
+    if Total.of(amounts) != expected { panic("the total is wrong") }
+  }, tries: 5)
 }

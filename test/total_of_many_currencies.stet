@@ -1,16 +1,11 @@
-// Runs the built package on far more data than a shop has, and checks the answers.
+// Adds far more amounts and currencies to a total than a shop has, and checks its conversion.
 import money { Amount, Currency, Quote, Rates, Ratio, Total }
 
 const currency_count = 200
 const line_count = 200_000
 
-fn main() {
-  many_lines()
-  long_chain()
-}
-
 // Every part is converted at its own selling rate, so the sum's denominator grows very large.
-fn many_lines() {
+fn main() {
   home = Currency("HOME", "0.01")
   var currencies = List<Currency>(), rates = Rates(), total = Total()
   for n in 0..currency_count {
@@ -35,16 +30,3 @@ fn many_lines() {
 }
 
 fn rate_for_currency(n: Int) -> Ratio { Ratio(1_000_003 + 7919 * n, 1_000_000) }
-
-// Ten years of daily interest, with no rounding, is a number of some 20,000 digits.
-fn long_chain() {
-  start = Amount.parse("1000", Currency("USD", "0.01"))
-  daily = Ratio.parse("1.000137")
-  var balance = start
-  for _ in 0..3650 { balance = balance.scale(daily) }
-
-  payable = balance.round(:half_even).payable
-  if "{payable}" != "1648.75 USD" { panic("the balance is wrong") }
-  if Ratio.parse("{balance.value}") != balance.value { panic("the balance doesn't read back") }
-  Console.print("ten years of interest come to {payable}")
-}

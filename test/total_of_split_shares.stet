@@ -1,5 +1,7 @@
-// Makes totals of long lists through the built package, and checks the answers and the times.
+// Totals the long shares and remainders of a split by many converted receipts, and checks the
+// answers and the times.
 import money { Amount, Currency, Quote, Rates, Ratio, Statement, Total }
+import ./support/timing { in_time, time_of }
 
 // A total should be no slower than a statement. The rest is room for a busy machine.
 const allowance = 3
@@ -23,27 +25,22 @@ fn check(receipt_count: Int, expected_sum: Str) {
 
   bill = Amount.parse("1234567.89", usd)
   lines = bill.split(receipts.map(receipt => receipt.value), :half_even).lines
-  start = Clock.monotonic()
-  if Statement.of(lines, usd, :half_even).total.exact != bill { panic("the statement is wrong") }
-  limit = (Clock.monotonic() - start) * allowance
+  by_statement = time_of(() => {
+    if Statement.of(lines, usd, :half_even).total.exact != bill { panic("the statement is wrong") }
+  })
 
+  limit = by_statement * allowance
   var shares = lines.map(line => line.exact)
-  if timed("exact shares", shares, limit).parts() != [bill] { panic("the shares are wrong") }
+  all_shares = in_time("exact shares", limit, () => Total.of(shares))
+  if all_shares.parts() != [bill] { panic("the shares are wrong") }
+
   remainders = lines.map(line => line.remainder)
-  if not timed("remainders", remainders, limit).is_zero() { panic("something remains") }
+  left_over = in_time("remainders", limit, () => Total.of(remainders))
+  if not left_over.is_zero() { panic("something remains") }
 
   shares.insert(shares.size / 2, Amount.parse("1000", Currency("JPY", "1")))
   shares.insert(0, Amount.parse("5", eur))
   shares.push(Amount.parse("-5", eur))
-  mixed = timed("shares among other currencies", shares, limit)
+  mixed = in_time("shares among other currencies", limit, () => Total.of(shares))
   if "{mixed}" != "1000 JPY + 1234567.89 USD" { panic("the mixed total is wrong") }
-}
-
-fn timed(title: Str, amounts: [Amount], limit: Duration) -> Total {
-  start = Clock.monotonic()
-  total = Total.of(amounts)
-  took = Clock.monotonic() - start
-  Console.print("{title}: {took}, with a limit of {limit}")
-  if took > limit { panic("that took too long") }
-  total
 }
