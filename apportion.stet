@@ -52,6 +52,8 @@ internal fn apportion(
   steps_in_one = step.inverse()
   for at, value in values {
     invariant counts.size == at and every i, count in counts { count.value() == exact[i].floor() }
+
+    // `missing` is how far the counts so far fall short of the target.
     invariant missing.value() == target.value() - counts.sum(count => count.value())
     invariant is_in_reach(sum_of(exact[..at]), target.value() - missing.value(), candidates.size)
     invariant every candidate in candidates {

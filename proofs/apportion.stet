@@ -92,7 +92,6 @@ proof fn can_be_sorted(candidates: [Candidate]) {
     }
   } by {
     order_is_strict(a, b, c)
-    order_is_strict(b, a, c)
   }
 }
 
@@ -176,6 +175,8 @@ proof fn one_choice(counts: [Int], other: [Int], exact: [Fraction], leanings: [L
     if range_list(0, exact.size).find_where(at => counts[at] < other[at]) is some(down) {
       two_neighbors(exact[up], other[up], counts[up])
       two_neighbors(exact[down], counts[down], other[down])
+
+      // Each of the two would deserve to go up more than the other, which can't be.
       prove deserves_more(up, exact[up], down, exact[down])
         and deserves_more(down, exact[down], up, exact[up])
     }

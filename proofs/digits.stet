@@ -16,20 +16,6 @@ internal proof fn leading_zeros(n: Int, width: Int) {
 
   claim are_digits(decimal(n).pad_start(width, '0'))
   claim value_of_digits(decimal(n).pad_start(width, '0'), 10) == n
-
-  zeros_in_front(width - decimal(n).char_count(), decimal(n))
-}
-
-proof fn zeros_in_front(count: Int, digits: [u8]) {
-  decreases max(count, 0) + digits.size
-
-  claim value_of_digits(repeated_byte('0', count) + digits, 10) == value_of_digits(digits, 10)
-
-  if digits.size > 0 {
-    zeros_in_front(count, digits[..digits.size - 1])
-  } else if count > 0 {
-    zeros_in_front(count - 1, digits)
-  }
 }
 
 // Nor do zeros after a decimal's last place.

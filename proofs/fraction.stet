@@ -275,13 +275,6 @@ internal proof fn sum_of_multiples(terms: [Fraction], counts: [Int], step: Fract
   if terms.size > 0 {
     last = terms.size - 1
     sum_of_multiples(terms[..last], counts[..last], step)
-    scaled_step(
-      sum_of(terms[..last]),
-      terms[last],
-      whole(counts[..last].sum()),
-      whole(counts[last]),
-      step,
-    )
   }
 }
 

@@ -54,8 +54,10 @@ internal proof fn round_trip_rates(rates: Rates, start: Amount, there: Amount, v
   middle = via else to
   if way_length(from, to, via) == 1 { quote_cannot_gain(rates, from, to) }
   if way_length(from, to, via) == 2 {
-    // Each of the two quotes is used once in each direction.
+    // The first quote is used once in each direction.
     quote_cannot_gain(rates, from, middle)
+
+    // So is the second.
     quote_cannot_gain(rates, middle, to)
     two_cannot_gain(
       rates.rate(from, middle),

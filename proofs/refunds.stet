@@ -106,13 +106,6 @@ proof fn opposite_leaning(exact: Fraction, rounding: Round) {
 
   claim leaning_alone(exact.negated(), mirrored(rounding)).priority
     == -leaning_alone(exact, rounding).priority
-
-  rounds_to_opposite(
-    exact.negated().rounded(mirrored(rounding)),
-    exact.rounded(rounding),
-    exact,
-    rounding,
-  )
 }
 
 proof fn opposite_figures(refund: Rounded, charge: Rounded, tender: Tender) {
@@ -126,7 +119,6 @@ proof fn opposite_figures(refund: Rounded, charge: Rounded, tender: Tender) {
   spec step = charge.exact.currency.step_fraction(tender)
   spec (paid, left) = (charge.payable.fraction().negated(), charge.remainder.fraction().negated())
   spec both = refund.payable.fraction().plus(refund.remainder.fraction())
-  fraction.made_of_steps(charge.payable.fraction(), step)
   fraction.worth_chain(
     refund.payable.fraction(),
     step.times(whole(refund.paid_steps(tender))),

@@ -30,7 +30,6 @@ proof fn goes_alone(value: Fraction, step: Fraction, rounding: Round, count: Int
 
   fraction.one_rounding(exact, count, rounding)
   fraction.same_order(paid, step.times(whole(count)), value)
-  fraction.same_order(paid.negated(), step.times(whole(count)).negated(), value.negated())
 }
 
 proof fn lines_add_up(total: Rounded, lines: [Rounded], tender: Tender) {
@@ -50,7 +49,6 @@ proof fn lines_add_up(total: Rounded, lines: [Rounded], tender: Tender) {
   spec step = total.exact.currency.step_fraction(tender)
   spec counts = lines.map(line => line.paid_steps(tender))
   fraction.sum_of_multiples(lines.map(line => line.payable.fraction()), counts, step)
-  fraction.made_of_steps(total.payable.fraction(), step)
   fraction.worth_chain(total.payable.fraction(), step.times(whole(counts.sum())), paid)
   fraction.sum_of_sums(
     lines.map(line => line.exact.fraction()),
