@@ -170,7 +170,7 @@ Everyday sums are quick. But an exact number grows long after years of unrounded
 
 Stet's prover shows that these hold for amounts of any size.
 
-- **Arithmetic is exact.** Sums, differences and scaling lose nothing. Amounts in different currencies can't be added or compared, and a total keeps them apart. `==` goes by value, and equal totals list the same parts in the same order.
+- **Arithmetic is exact.** Sums, differences and scaling lose nothing. `add`, `sub` and `compare` refuse amounts in different currencies, and a total keeps them apart. `==` goes by value, and equal totals list the same parts in the same order.
 - **What you give is what you get.** A number, a currency or a quote has the values that you wrote, and is refused exactly when it isn't valid. A printed ratio reads back as the same number.
 - **Rounding hides nothing.** The payable amount plus the remainder is the exact amount. The payable amount is a whole number of units, or of coins for cash, and is less than one of those from the exact amount. It's rounded in the way that you named, except on a line of a statement or a split.
 - **A conversion uses the right side of each quote,** on the way that you named, and is refused exactly when one of those quotes is missing. Its result shows the quotes that produced it, and no others.
